@@ -1,9 +1,27 @@
 // Short ways to write the values that tests need.
+import time { Date }
 import ./places { Place }
-import ./splits { Daughter }
+import ./revisions { Lump, Revision }
+import ./splits { Daughter, Split }
 
 pub fn place(text: Str) -> Place { places.parse(text) else panic("that's a place") }
 
 pub fn daughter(species: Str, regions: [Str] = []) -> Daughter {
   Daughter { species, range: regions.map(region => place(region)) }
+}
+
+pub fn day(text: Str) -> Date { Date.parse(text) else panic("that's a date") }
+
+pub fn split(
+  date: Str,
+  parent: Str,
+  daughters: [Daughter],
+  is_by_location: Bool = true,
+) -> Revision {
+  listed = splits.Daughters.of(copy daughters) else panic("a split has two daughters")
+  Revision { date: day(date), change: :split(Split { parent, daughters: listed, is_by_location }) }
+}
+
+pub fn lump(date: Str, parents: [Text], species: Str) -> Revision {
+  Revision { date: day(date), change: :lump(Lump { parents, species }) }
 }

@@ -1,0 +1,65 @@
+// What one revision does to the species that a sighting could be.
+import time { Date }
+import ./places { Place }
+import ./splits { Species, Split }
+
+pub data Revision { date: Date, change: Change }
+
+// A rename is a lump with one parent.
+pub type Change = split(Split) | lump(Lump)
+pub data Lump { parents: List<Species>, species: Species }
+
+pub fn Revision.revises(self, species: Species) -> Bool {
+  match @change {
+    :split(split) => split.parent == species
+    :lump(lump) => lump.parents.has(species)
+  }
+}
+
+// Whether a bird that was `before` could be `after`, once the revision is made.
+pub spec fn may_become(
+  revision: Revision,
+  location: Place?,
+  before: Species,
+  after: Species,
+) -> Bool {
+  match revision.change {
+    :lump(lump) => after == if lump.parents.has(before) { lump.species } else { before }
+    :split(split) if split.parent != before => after == before
+    :split(split) => match split.decide(location) {
+      :only(chosen) => after == chosen
+      :undecided(_) => any daughter in split.daughters { daughter.species == after }
+    }
+  }
+}
+
+fn Revision.successors(self, species: Species, location: Place?) -> List<Species> {
+  claim result.size > 0
+  claim every after: Species {
+    result.has(after) == may_become(self, location, species, after)
+  }
+
+  if not @revises(species) { return [species] }
+  match @change {
+    :lump(lump) => [lump.species]
+    :split(split) => match split.decide(location) {
+      :only(chosen) => [chosen]
+      :undecided(_) => splits.species_of(split.daughters)
+    }
+  }
+}
+
+// Returns the new candidates in order of name. Each is listed once, so that a lump of all the
+// candidates leaves just one.
+pub fn Revision.apply(self, candidates: [Species], location: Place?) -> List<Species> {
+  claim if candidates.size > 0 { result.size > 0 }
+  claim every at in 1..result.size { result[at - 1] < result[at] }
+  claim every after: Species {
+    result.has(after) == any before in candidates { may_become(self, location, before, after) }
+  }
+
+  var revised = candidates.flat_map(candidate => @successors(candidate, location))
+  revised.sort()
+  revised.dedup()
+  revised
+}
