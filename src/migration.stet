@@ -4,7 +4,10 @@ import ./places { Place }
 import ./revisions { Revision, may_become }
 import ./splits { Species }
 
-pub data Sighting { species: Species, date: Date, location: Place? }
+// `species` is the name that the birder wrote, in the sense that it had on `named_on`.
+pub data Sighting { species: Species, date: Date, named_on: Date, location: Place? }
+
+pub data Migrated { sighting: Sighting, outcome: Outcome }
 
 // What became of a sighting. It's settled if it has one candidate, and is otherwise ambiguous.
 // `applied` has the revisions that touched it, which are the reasons for any change.
@@ -48,4 +51,36 @@ pub fn follow(revisions: [Frozen<Revision>], original: Species, location: Place?
   }
 
   Outcome { candidates, applied }
+}
+
+// Returns the position of the first revision that applies to a name, in a list that's in order of
+// date. A name already reflects the revisions before `named_on`, unless one of them had retired it,
+// as when the birder's field guide was old.
+fn first_to_apply(revisions: [Frozen<Revision>], species: Species, named_on: Date) -> Size {
+  claim result <= revisions.size
+
+  // The harm: a sighting never misses a revision that came after it.
+  claim every at in 0..result { revisions[at].date < named_on }
+
+  upcoming = revisions.find_where(revision => revision.date >= named_on) else revisions.size
+  latest = revisions[..upcoming].find_last_where(revision => {
+    revision.revises(species) or revision.makes(species)
+  })
+
+  if latest is some(at) and revisions[at].retires(species) { at } else { upcoming }
+}
+
+fn outcome_for(revisions: [Frozen<Revision>], sighting: Sighting) -> Outcome {
+  first = first_to_apply(revisions, sighting.species, sighting.named_on)
+  follow(revisions[first..], sighting.species, sighting.location)
+}
+
+// The revisions have to be in order of date.
+pub fn migrate(revisions: [Frozen<Revision>], sightings: [Sighting]) -> List<Migrated> {
+  claim result.size == sightings.size
+  claim every at, migrated in result {
+    migrated.sighting == sightings[at] and migrated.outcome == outcome_for(revisions, sightings[at])
+  }
+
+  sightings.map(sighting => Migrated { sighting, outcome: outcome_for(revisions, sighting) })
 }

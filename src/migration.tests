@@ -1,4 +1,4 @@
-import ./helpers { daughter, lump, place, split }
+import ./helpers { daughter, day, lump, place, split }
 
 fn outcome_of(revisions: [Revision], species: Str, location: Str) -> Outcome {
   follow(revisions.map(revision => Frozen.of(revision)), species, place(location))
@@ -39,4 +39,27 @@ test "only the revisions that touched a sighting are its reasons" {
   expect outcome.candidates == ["Western"]
   expect outcome.applied.map(revision => revision.date.year) == [2010, 2020]
   expect outcome_of([east_west(), other, rename], "Robin", "w").applied.is_empty()
+}
+
+fn candidates_on(date: Str, revisions: [Revision], species: Str) -> List<Species> {
+  sighting = Sighting { species, date: day(date), named_on: day(date), location: place("w") }
+  migrate(revisions.map(revision => Frozen.of(revision)), [sighting])[0].outcome.candidates
+}
+
+test "a name that a split kept has its new sense from the next day" {
+  kept = split("2010-07-01", "Old", [daughter("West", ["w"]), daughter("Old", ["e"])])
+  expect candidates_on(each("0001-01-01", "2010-07-01"), [kept], "Old") == ["West"]
+  expect candidates_on(each("2010-07-02", "9999-12-31"), [kept], "Old") == ["Old"]
+}
+
+test "a retired name is revised however late it was written" {
+  rename = lump("2012-07-01", ["West"], "Western")
+  expect candidates_on("2025-01-01", [east_west(), rename], "Old") == ["Western"]
+}
+
+test "a name that came back isn't revised again" {
+  away = lump("2000-07-01", ["A", "B"], "Both")
+  back = split("2010-07-01", "Both", [daughter("A"), daughter("B")])
+  expect candidates_on(each("1995-01-01", "2005-01-01"), [away, back], "A") == ["A", "B"]
+  expect candidates_on("2015-01-01", [away, back], "A") == ["A"]
 }

@@ -16,6 +16,27 @@ pub fn Revision.revises(self, species: Species) -> Bool {
   }
 }
 
+// The species that the revision leaves in place of its parents. One may keep a parent's name.
+pub fn Revision.products(self) -> List<Species> {
+  match @change {
+    :split(split) => splits.species_of(split.daughters)
+    :lump(lump) => [lump.species]
+  }
+}
+
+pub fn Revision.makes(self, species: Species) -> Bool {
+  claim result == @products().has(species)
+
+  match @change {
+    :split(split) => split.daughters.any(daughter => daughter.species == species)
+    :lump(lump) => lump.species == species
+  }
+}
+
+pub fn Revision.retires(self, species: Species) -> Bool {
+  @revises(species) and not @makes(species)
+}
+
 // Whether a bird that was `before` could be `after`, once the revision is made.
 pub spec fn may_become(
   revision: Revision,
