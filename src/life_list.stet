@@ -1,0 +1,48 @@
+// The life list before and after the revisions.
+import ./migration { Migrated }
+import ./splits { Species }
+
+// Returns none if the sighting is ambiguous.
+pub fn settled_species(migrated: Migrated) -> read Species? {
+  candidates = migrated.outcome.candidates
+  if candidates.size == 1 { candidates[0] } else { none }
+}
+
+pub type LifeLists { pub readonly before: Set<Species>, pub readonly after: Set<Species> }
+
+pub fn LifeLists.of(sightings: [Migrated]) -> LifeLists {
+  claim every species: Species {
+    result.before.has(species) == any each in sightings { each.sighting.species == species }
+  }
+
+  claim every species: Species {
+    result.after.has(species) == any each in sightings { each.outcome.candidates == [species] }
+  }
+
+  // The harm: ambiguous sightings can't inflate the count.
+  claim result.after.size <= sightings.count(each => each.outcome.candidates.size == 1)
+
+  var before = Set<Species>(), after = Set<Species>()
+  for migrated in sightings {
+    before.add(migrated.sighting.species)
+    if settled_species(migrated) is some(species) { after.add(species) }
+  }
+
+  LifeLists { before, after }
+}
+
+pub fn LifeLists.gained(self) -> List<Species> {
+  claim every species: Species {
+    result.has(species) == (@after.has(species) and not @before.has(species))
+  }
+
+  @after.difference(@before).keys().sorted()
+}
+
+pub fn LifeLists.lost(self) -> List<Species> {
+  claim every species: Species {
+    result.has(species) == (@before.has(species) and not @after.has(species))
+  }
+
+  @before.difference(@after).keys().sorted()
+}

@@ -1,0 +1,37 @@
+import ./helpers { day }
+import ./migration { Candidates, Outcome, Sighting }
+
+fn became(species: Str, candidates: [Text]) -> Migrated {
+  date = day("2000-01-01")
+  listed = Candidates.of(copy candidates) else panic("there's a candidate")
+  Migrated {
+    sighting: Sighting { species, date, named_on: date, location: none },
+    outcome: Outcome { candidates: listed, applied: [] },
+  }
+}
+
+test "a split gains its species and loses its parent" {
+  lists = LifeLists.of([became("Old", ["West"]), became("Old", ["East"]), became("Jay", ["Jay"])])
+  expect lists.gained() == ["East", "West"]
+  expect lists.lost() == ["Old"]
+  expect (lists.before.size, lists.after.size) == (2, 3)
+}
+
+test "an ambiguous sighting counts for none of its candidates" {
+  lists = LifeLists.of([became("Old", ["New", "Old"])])
+  expect lists.after.is_empty()
+  expect lists.lost() == ["Old"]
+}
+
+type Name = a | b | c | d
+
+test "the gains and losses account for the new count" (rows: List<(Name, Name, Name?)>) {
+  lists = LifeLists.of(rows.map(((recorded, first, second)) => {
+    became(
+      recorded.name,
+      if second is some(other) { [first.name, other.name] } else { [first.name] },
+    )
+  }))
+
+  expect lists.before.size + lists.gained().size - lists.lost().size == lists.after.size
+}
