@@ -2,6 +2,7 @@
 import time { Date }
 import ./places { Place }
 import ./revisions { Lump, Revision }
+import ./sheet { Rejected }
 import ./splits { Daughter, Split }
 
 pub fn place(text: Str) -> Place { places.parse(text) else panic("that's a place") }
@@ -24,4 +25,9 @@ pub fn split(
 
 pub fn lump(date: Str, parents: [Text], species: Str) -> Revision {
   Revision { date: day(date), change: :lump(Lump { parents, species }) }
+}
+
+pub fn mistakes_in<T>(read_file: fn() -> T fails Rejected) -> List<Text> {
+  _ = read_file() catch e { return e.mistakes.map(each => "{each.line}: {each.message}") }
+  []
 }

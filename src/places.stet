@@ -1,12 +1,12 @@
 // Locations and regions, which are both written as a path such as US/California/Point Reyes.
-import unicode
+import ./names
 
 // The parts of the path, widest first, in the form that they're compared in.
 pub type Place = List<Text> where it.size > 0
 
 // Returns none if a part of the path is blank.
 pub fn parse(text: Str) -> Place? {
-  parts = text.split('/').map(part => unicode.name_key(part))
+  parts = text.split('/').map(part => names.key(part))
   if parts.any(part => part.is_empty()) { return none }
   Place.of(parts)
 }

@@ -1,0 +1,17 @@
+// Matches names that people typed in different ways.
+import unicode
+import ./splits { Species }
+
+// Ignores case, extra spaces and the curl of an apostrophe, which spreadsheets add unasked.
+pub fn key(name: Str) -> Text {
+  unicode.name_key(name).replace("’", "'").replace("\u{a0}", " ").words().list().join(" ")
+}
+
+// Spells each species the way that it was first written.
+pub type Spellings { by_key: Map<Text, Species> = Map() }
+
+pub fn Spellings.new() -> Spellings { Spellings {} }
+
+pub fn Spellings.species(edit self, name: Str) -> Species {
+  @by_key.get_or_insert(key(name), unicode.trim(name))
+}

@@ -1,0 +1,28 @@
+import ./helpers { mistakes_in }
+
+fn years(text: Str) -> List<Int> {
+  var sheet = open(text, ["date", "name"])
+  sheet.read_rows(row => Int(row.date("date").year))
+}
+
+test "columns are found by name, and blank rows are skipped" {
+  expect years("\u{feff}Name, DATE ,,\r\na, 2010-01-01 ,,\r\n\r\n,, ,\r\nb,2011-01-01,,")
+    == [2010, 2011]
+  expect years("date,name\n").is_empty()
+}
+
+test "a bad header is refused" {
+  expect mistakes_in(() => years("")) == ["1: expected the header date,name"]
+  expect mistakes_in(() => years("date;name")) == ["1: the header lacks these columns: date, name"]
+  expect mistakes_in(() => years("date,name,Date")) == ["1: two columns are called date"]
+}
+
+test "every bad row is reported, with its line" {
+  text = "date,name\n2010-02-30,\"a\nb\"\n,c\n2010-01-01\n2010-01-01,d\n2010-01-01,\"e\n"
+  expect mistakes_in(() => years(text)) == [
+    "2: date \"2010-02-30\" isn't a date such as 2010-07-31",
+    "4: date is blank",
+    "5: expected 2 cells, but found 1",
+    "7: a quote isn't closed",
+  ]
+}
