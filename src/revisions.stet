@@ -9,7 +9,16 @@ pub data Revision { date: Date, change: Change }
 pub type Change = split(Split) | lump(Lump)
 pub data Lump { parents: List<Species>, species: Species }
 
+pub fn Revision.parents(self) -> List<Species> {
+  match @change {
+    :split(split) => [split.parent]
+    :lump(lump) => lump.parents
+  }
+}
+
 pub fn Revision.revises(self, species: Species) -> Bool {
+  claim result == @parents().has(species)
+
   match @change {
     :split(split) => split.parent == species
     :lump(lump) => lump.parents.has(species)
