@@ -8,6 +8,13 @@ pub fn settled_species(migrated: Migrated) -> read Species? {
   if candidates.size == 1 { candidates[0] } else { none }
 }
 
+pub type Status = unchanged | changed | ambiguous
+
+pub fn status(migrated: Migrated) -> Status {
+  species = settled_species(migrated) else return :ambiguous
+  if species == migrated.sighting.species { :unchanged } else { :changed }
+}
+
 pub type LifeLists { pub readonly before: Set<Species>, pub readonly after: Set<Species> }
 
 pub fn LifeLists.of(sightings: [Migrated]) -> LifeLists {

@@ -5,7 +5,16 @@ import ./revisions { Revision, may_become }
 import ./splits { Species }
 
 // `species` is the name that the birder wrote, in the sense that it had on `named_on`.
-pub data Sighting { species: Species, date: Date, named_on: Date, location: Place? }
+pub data Sighting {
+  species: Species,
+  date: Date,
+  named_on: Date,
+  location: Place?,
+  source: Source = Source {},
+}
+
+// The sighting's row, as the birder wrote it.
+pub data Source { line: Size = 0, cells: List<Text> = [], location: Text = "" }
 
 pub data Migrated { sighting: Sighting, outcome: Outcome }
 

@@ -1,0 +1,59 @@
+import ./helpers { daughter, mistakes_in, split }
+
+fn updated(text: Str) -> Text {
+  var spellings = Spellings.new()
+  _ = spellings.species("Old")
+  revision = split("2010-07-01", "Old", [daughter("New", ["w"]), daughter("Old", ["e"])])
+  checklists = read(text, edit spellings)
+  write(checklists.layout, migration.migrate([Frozen.of(revision)], checklists.sightings))
+}
+
+test "each sighting keeps its place, its cells and its name, even if it's a repeat" {
+  text = """
+    Species,date,location,notes
+    old ,2001-01-01,W/Bend,"sang, ""loudly""!"
+    Old,2001-01-01,,
+    OLD,2001-01-01,e,
+    Jay,2000-01-01,w,
+    Jay,2000-01-01,w,
+    """
+  why = "2010-07-01: Old was split into New and Old;"
+  expect updated(text).lines() == [
+    "Species,date,location,notes,original_species,migration,candidates,reason",
+    "New,2001-01-01,W/Bend,\"sang, \"\"loudly\"\"!\",old ,changed,,{why} only New occurs here.",
+    "New / Old,2001-01-01,,,Old,ambiguous,New; Old,{why} the sighting has no location.",
+    "OLD,2001-01-01,e,,OLD,unchanged,,{why} only Old occurs here.",
+    "Jay,2000-01-01,w,,Jay,unchanged,,",
+    "Jay,2000-01-01,w,,Jay,unchanged,,",
+  ]
+}
+
+test "named_on says which sense of a name is meant" {
+  text = "date,species,location,named_on\n2001-01-01,Old,w,2020-01-01\n2020-01-01,Old,w,2001-01-01"
+  expect csv.rows(updated(text), ',').map(row => row[0..2].join(" "))
+    == ["date species", "2001-01-01 Old", "2020-01-01 New"]
+}
+
+test "any note is copied exactly" (note: Text) {
+  var writer = csv.Writer.for_programs(',')
+  writer.write_row(["date", "species", "location", "notes"])
+  writer.write_row(["2001-01-01", "Old", "w", note])
+  rows = csv.rows(updated(writer.take_text()), ',')
+  expect rows.size == 2 and rows[1][3] == note
+}
+
+test "a malformed sighting is refused, not dropped" {
+  text = "date,species,location,named_on\n2001-01-01, ,w,\n2001-01-01,Jay,w/,\n2001-01-01,Jay,w,x"
+  expect mistakes_in(() => updated(text)) == [
+    "2: species is blank",
+    "3: location \"w/\" has a blank part",
+    "4: named_on \"x\" isn't a date such as 2010-07-31",
+  ]
+}
+
+test "the output's own columns are refused" {
+  expect mistakes_in(() => updated(updated("date,species,location")))
+    == ["1: this file is already migrated, so use the original"]
+  expect mistakes_in(() => updated("date,species,location,Reason"))
+    == ["1: rename the column reason, which the output needs"]
+}
