@@ -1,0 +1,78 @@
+// These tests run the real main on a simulated machine.
+import server/scenarios {
+  CommandResult, check_all_or_nothing, check_concurrent, read_file, run_command, write_file,
+}
+
+const tables = "--revisions revisions.csv --ranges ranges.csv"
+const command = "{tables} --sightings seen.csv --out out"
+const seen = "date,species,location\n2001-05-01,wren,US/Oregon\n"
+
+fn with_tool(scene: fn()) {
+  files: [(Str, [u8])] = [
+    ("revisions.csv", "date,change,from,to,by_location\n2010-07-01,split,Wren,West;East,yes\n"),
+    ("ranges.csv", "species,region\nWest,US/Oregon\nEast,US/Maine\n"),
+    ("seen.csv", seen),
+    ("other.csv", "date,species,location\n2002-05-01,Wren,US/Maine\n"),
+  ]
+  scenarios.run(main, autostart: false, files: files, scene)
+}
+
+test "the updated checklists are written" with scenarios {
+  with_tool(() => {
+    expect run_command(command).exit_code == 0
+    expect read_file("out/checklists.csv") == """
+      date,species,location,original_species,migration,candidates,reason
+      2001-05-01,West,US/Oregon,wren,changed,,2010-07-01: Wren was split into West and East; only West occurs here.
+
+      """
+    expect read_file("seen.csv") == seen
+  })
+}
+
+test "mistakes are listed, and nothing is written" with scenarios {
+  with_tool(() => {
+    write_file("seen.csv", "{seen}\u{1b}May,Wren,US\n2001-05-01,,US\n")
+    expect run_command(command) == CommandResult {
+      exit_code: 1,
+      stderr: """
+        lifelist: seen.csv: line 3: date "\u{fffd}May" isn't a date such as 2010-07-31
+        lifelist: seen.csv: line 4: species is blank
+
+        """,
+    }
+
+    expect read_file("out/checklists.csv") is none
+  })
+}
+
+test "a missing file or option is refused" with scenarios {
+  with_tool(() => {
+    expect run_command("{tables} --sightings none.csv --out out")
+      == CommandResult { exit_code: 2, stderr: "lifelist: none.csv: no such file or folder\n" }
+    expect run_command(tables).exit_code == 2
+    expect run_command("{tables} --sightings seen.csv --out other.csv").exit_code == 3
+  })
+}
+
+test "an input is never overwritten" with scenarios {
+  with_tool(() => {
+    write_file("checklists.csv", seen)
+    expect run_command("{tables} --sightings checklists.csv --out .") == CommandResult {
+      exit_code: 2,
+      stderr: "lifelist: checklists.csv would be overwritten, so choose another --out\n",
+    }
+
+    expect read_file("checklists.csv") == seen
+  })
+}
+
+test "whatever fails, the checklists are the old ones or the new ones" with scenarios {
+  with_tool(() => {
+    expect run_command("{tables} --sightings other.csv --out out").exit_code == 0
+    check_all_or_nothing(command)
+  })
+}
+
+test "two runs at once act as if one ran after the other" with scenarios {
+  with_tool(() => check_concurrent(command, "{tables} --sightings other.csv --out out"))
+}
