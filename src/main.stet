@@ -1,12 +1,14 @@
 // The command line, and all access to files.
 import cli
-import file_changes
+import file_trees
 import io
 import printf
+import system
 import ./checklists
 import ./migration
 import ./names { Spellings }
 import ./ranges
+import ./report
 import ./revision_table
 import ./sheet { Rejected }
 
@@ -15,7 +17,7 @@ data Options {
   sightings: cli.File,  // CSV with the columns date, species and location
   revisions: cli.File,  // CSV with the columns date, change, from, to and by_location
   ranges: cli.File,     // CSV with the columns species and region
-  out: cli.File,        // the folder to write the results in
+  out: cli.File,        // a folder for the results alone, which each run replaces
 }
 
 Options is cli.Cli {
@@ -34,21 +36,20 @@ table FailureKind | exit_code: u8 {
   write_failed    | 3
 }
 
-fn file_failure(kind: FailureKind, cause: io.Error) -> Failure {
-  Failure { kind, lines: [cause.unquoted()] }
-}
+fn Failure.of(kind: FailureKind, line: Str) -> Failure { Failure { kind, lines: [line] } }
 
 data OutputFile { name: Text, contents: Text }
+data Results { summary: Text, files: List<OutputFile> }
 
 fn load<T: Owned>(file: cli.File, parse: fn(Str) -> T fails Rejected) -> T {
-  text = io.read_text(file.path()) catch e { fail file_failure(:bad_argument, e) }
+  text = io.read_text(file.path()) catch e { fail Failure.of(:bad_argument, e.unquoted()) }
   parse(text) catch e {
     lines = e.mistakes.map(mistake => "{file}: line {mistake.line}: {mistake.message}")
     fail Failure { kind: :bad_input, lines }
   }
 }
 
-fn prepare(options: Options) -> List<OutputFile> {
+fn prepare(options: Options) -> Results {
   // The tables come first, so that their spellings are the ones that are shown.
   var spellings = Spellings.new()
   listed = load(options.revisions, text => revision_table.read(text, edit spellings))
@@ -56,42 +57,65 @@ fn prepare(options: Options) -> List<OutputFile> {
   recorded = load(options.sightings, text => checklists.read(text, edit spellings))
 
   migrated = migration.migrate(ranges.attach(listed, regions), recorded.sightings)
-  [OutputFile { name: "checklists.csv", contents: checklists.write(recorded.layout, migrated) }]
-}
-
-fn check_inputs_are_safe(options: Options, files: [OutputFile]) {
-  for file in files {
-    for input in [options.sightings, options.revisions, options.ranges] {
-      if io.is_same_file(input.path(), "{options.out.path()}/{file.name}") {
-        line = "{input} would be overwritten, so choose another --out"
-        fail Failure { kind: :bad_argument, lines: [line] }
-      }
-    }
+  written = report.write(migrated)
+  Results {
+    summary: written.summary,
+    files: [
+      OutputFile { name: "checklists.csv", contents: checklists.write(recorded.layout, migrated) },
+      OutputFile { name: "report.txt", contents: written.text },
+    ],
   }
 }
 
-// All the files are written before any is put in place, so a full disk leaves the old results.
-fn save(out: Path, files: [OutputFile]) {
-  folder = io.Folder.open_or_create(out)
-  _lock = folder.lock()
-  file_changes.save_many((edit batch) => {
-    for file in files {
-      batch.stage(folder, file.name, file_changes.SaveOptions {}, add => add(file.contents))
+// Saving replaces the whole folder, so it has to be new or empty, or hold just an earlier run's
+// files.
+fn check_out_is_replaceable(options: Options, files: [OutputFile]) {
+  out = options.out.path()
+  existing = io.list_names(out) catch io.Error { reason: :missing, .. } { return }
+  if existing.is_empty() { return }
+
+  for input in [options.sightings, options.revisions, options.ranges] {
+    for name in existing {
+      if io.is_same_file(input.path(), "{out}/{name}") {
+        fail Failure.of(:bad_argument, "{input} is in {options.out}, so choose another --out")
+      }
     }
+  }
+
+  is_earlier_run = existing == files.map(file => file.name).sorted()
+    and io.list(out).all(entry => entry.stat.kind is :file)
+  if not is_earlier_run {
+    fail Failure.of(:bad_argument, "{options.out} holds other files, so choose another --out")
+  }
+}
+
+// The folder is swapped in whole, so that the report always matches the checklists beside it.
+fn save(out: Path, files: [OutputFile]) {
+  tree_options = system.TreeOptions {
+    max_total_bytes: Size.largest(),
+    mode: 0o666,
+    replace_target: true,
+  }
+
+  file_trees.save_tree_with(out, tree_options, (edit tree) => {
+    for file in files { tree.add_file(file.name, add => add(file.contents)) }
   })
 }
 
 fn run(options: Options) {
-  claim before save(_, _) { prepare returned _ and check_inputs_are_safe returned _ }
+  claim before save(_, _) { prepare returned _ and check_out_is_replaceable returned _ }
   claim never uses files except [files.read, save]
 
-  files = prepare(options)
-  {
-    check_inputs_are_safe(options, files)
-    save(options.out.path(), files)
-  } catch io.Error(e) {
-    fail file_failure(:write_failed, e)
+  Results { summary, files } = prepare(options)
+  check_out_is_replaceable(options, files) catch io.Error(e) {
+    fail Failure.of(:write_failed, e.unquoted())
   }
+
+  save(options.out.path(), files) catch e {
+    fail Failure.of(:write_failed, "couldn't save {options.out}: {e}")
+  }
+
+  Console.print("{summary}Wrote checklists.csv and report.txt in {options.out}")
 }
 
 fn main() -> u8 {

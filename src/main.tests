@@ -17,9 +17,16 @@ fn with_tool(scene: fn()) {
   scenarios.run(main, autostart: false, files: files, scene)
 }
 
-test "the updated checklists are written" with scenarios {
+test "the updated checklists and the report are written" with scenarios {
   with_tool(() => {
-    expect run_command(command).exit_code == 0
+    summary = """
+      Life list: 1 species as recorded, 1 now (1 gained, 1 lost).
+      1 sighting: 0 unchanged, 1 changed, 0 ambiguous.
+
+      """
+    expect run_command(command)
+      == CommandResult { stdout: "{summary}Wrote checklists.csv and report.txt in out\n" }
+    expect read_file("out/report.txt") is some(text) and text.starts_with(summary)
     expect read_file("out/checklists.csv") == """
       date,species,location,original_species,migration,candidates,reason
       2001-05-01,West,US/Oregon,wren,changed,,2010-07-01: Wren was split into West and East; only West occurs here.
@@ -56,17 +63,36 @@ test "a missing file or option is refused" with scenarios {
 
 test "an input is never overwritten" with scenarios {
   with_tool(() => {
-    write_file("checklists.csv", seen)
-    expect run_command("{tables} --sightings checklists.csv --out .") == CommandResult {
+    expect run_command(command).exit_code == 0
+    write_file("out/checklists.csv", seen)
+    expect run_command("{tables} --sightings out/checklists.csv --out out") == CommandResult {
       exit_code: 2,
-      stderr: "lifelist: checklists.csv would be overwritten, so choose another --out\n",
+      stderr: "lifelist: out/checklists.csv is in out, so choose another --out\n",
     }
 
-    expect read_file("checklists.csv") == seen
+    expect read_file("out/checklists.csv") == seen
+    expect run_command("{tables} --sightings seen.csv --out .").exit_code == 2
   })
 }
 
-test "whatever fails, the checklists are the old ones or the new ones" with scenarios {
+test "a folder of the user's own files is never replaced" with scenarios {
+  paths: List<Text> = each(
+    ["out/checklists.csv"],
+    ["out/checklists.csv", "out/report.txt", "out/photo.jpg"],
+    ["out/checklists.csv", "out/report.txt/notes"],
+  )
+  with_tool(() => {
+    for path in paths { write_file(path, "mine") }
+    expect run_command(command) == CommandResult {
+      exit_code: 2,
+      stderr: "lifelist: out holds other files, so choose another --out\n",
+    }
+
+    expect paths.all(path => read_file(path) == "mine")
+  })
+}
+
+test "whatever fails, the results are the old ones or the new ones" with scenarios {
   with_tool(() => {
     expect run_command("{tables} --sightings other.csv --out out").exit_code == 0
     check_all_or_nothing(command)
@@ -74,5 +100,6 @@ test "whatever fails, the checklists are the old ones or the new ones" with scen
 }
 
 test "two runs at once act as if one ran after the other" with scenarios {
-  with_tool(() => check_concurrent(command, "{tables} --sightings other.csv --out out"))
+  other = "{tables} --sightings other.csv --out out"
+  with_tool(() => check_concurrent(command, other, busy: ["busy"]))
 }

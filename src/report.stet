@@ -1,0 +1,127 @@
+// The report of species gained, lost and left uncertain.
+import printf
+import unicode
+import ./life_list { LifeLists }
+import ./migration { Migrated }
+import ./names
+import ./reasons
+import ./splits { Species }
+
+pub data Report { summary: Text, text: Text }
+
+type Group = List<read Migrated>
+
+// The sightings, arranged in the ways that the sections need.
+type Index {
+  by_recorded: Map<Species, Group> = Map(),
+  by_settled: Map<Species, Group> = Map(),
+  by_candidates: Map<List<Species>, Group> = Map(),
+}
+
+// Each group is in order of date.
+fn Index.of(sightings: [Migrated]) -> Index {
+  var index = Index {}, order = List.filled_by(sightings.size, at => at)
+  order.sort_by(at => sightings[at].sighting.date)
+  for at in order {
+    migrated = sightings[at]
+    index.by_recorded.get_or_insert(migrated.sighting.species, []).push(migrated)
+    if life_list.settled_species(migrated) is some(species) {
+      index.by_settled.get_or_insert(species, []).push(migrated)
+    } else {
+      index.by_candidates.get_or_insert(migrated.outcome.candidates, []).push(migrated)
+    }
+  }
+
+  index
+}
+
+pub fn write(sightings: [Migrated]) -> Report {
+  lists = LifeLists.of(sightings)
+  index = Index.of(sightings)
+  summary = summarize(sightings, lists)
+  sections = [
+    section("Gained", lists.gained().map(species => gain(species, index.by_settled[species]))),
+    section("Lost", lists.lost().map(species => loss(species, index.by_recorded[species]))),
+    section("Left uncertain", index.by_candidates.keys()
+      .sorted()
+      .map(candidates => { doubt(candidates, index.by_candidates[candidates], lists) })),
+    section("Life list", first_sightings(lists, index)),
+  ]
+
+  Report { summary, text: "{summary}\n{sections.join("\n")}" }
+}
+
+fn summarize(sightings: [Migrated], lists: LifeLists) -> Text {
+  statuses = life_list.Status.all.map(status => {
+    "{sightings.count(each => life_list.status(each) == status)} {status.name}"
+  })
+
+  sizes = "{lists.before.size} species as recorded, {lists.after.size} now"
+  changes = "{lists.gained().size} gained, {lists.lost().size} lost"
+  "Life list: {sizes} ({changes}).\n{count_of(sightings.size)}: {statuses.join(", ")}.\n"
+}
+
+// Each entry is a list of lines.
+fn section(title: Str, entries: [List<Text>]) -> Text {
+  var text = "{title} ({entries.size})\n"
+  for entry in entries {
+    for line in entry { text.add("  {printf.replace_control_chars(line)}\n") }
+  }
+
+  text
+}
+
+fn gain(species: Species, group: Group) -> List<Text> {
+  var counts = Map<Species, Int>()
+  for migrated in group { counts.increment(migrated.sighting.species) }
+  [species] + counts.map((recorded, count) => "  {count_of(count)} recorded as {recorded}")
+}
+
+fn loss(species: Species, group: Group) -> List<Text> {
+  var counts = Map<List<Species>, Int>()
+  for migrated in group { counts.increment(migrated.outcome.candidates) }
+  [species] + counts.map((candidates, count) => {
+    state = if candidates.size == 1 { "now" } else { "now uncertain:" }
+    "  {count_of(count)} {state} {reasons.join(candidates, "or")}"
+  })
+}
+
+// Sightings that have the same reasons are listed together, above those reasons.
+fn doubt(candidates: [Species], group: Group, lists: LifeLists) -> List<Text> {
+  var by_reasons = Map<List<Text>, List<Text>>()
+  for migrated in group {
+    sighting = migrated.sighting
+    place = if sighting.location is none { "no location" } else { sighting.source.location[..] }
+    line = "  line {sighting.source.line}: {sighting.species}, {sighting.date}, {place}"
+    by_reasons.get_or_insert(reasons.explain(migrated), []).push(line)
+  }
+
+  var lines: List<Text> = ["{reasons.join(candidates, "or")} ({prospect(candidates, lists)})"]
+  for sentences, sighting_lines in by_reasons {
+    lines.extend(sighting_lines)
+    for sentence in sentences { lines.push("    {sentence}") }
+  }
+
+  lines
+}
+
+// Says whether it's worth digging out the photographs.
+fn prospect(candidates: [Species], lists: LifeLists) -> Text {
+  missing = candidates.filter(candidate => not lists.after.has(candidate))
+  if missing.is_empty() { return "all on your list already" }
+  if missing.size == candidates.size { return "none on your list yet" }
+  "{reasons.join(missing, "or")} would be new"
+}
+
+fn first_sightings(lists: LifeLists, index: Index) -> List<List<Text>> {
+  rows: List<List<Text>> = lists.after.keys()
+    .sorted_by(species => names.key(species))
+    .map(species => {
+      first = index.by_settled[species][0].sighting
+      [species, "{first.date}", first.source.location]
+    })
+
+  unicode.format_table(rows, []).lines().map(line => [copy line])
+}
+
+fn count_of(sightings: Int) -> Text { sightings.with_noun("sighting", "sightings") }
