@@ -1,0 +1,30 @@
+#!/bin/sh
+# Times the built program on more than any birder has: 500,000 sightings of 11,000 species, with
+# 4,000 revisions and 300,000 ranges.
+set -eu
+
+awk 'BEGIN {
+  print "date,change,from,to,by_location"
+  for (n = 0; n < 3000; n++) printf "%d-07-01,split,Bird %05d,East %05d;West %05d,yes\n", 1990 + n % 20, n, n, n
+  for (n = 0; n < 1000; n++) printf "2020-07-01,lump,East %05d;West %05d,Whole %05d,\n", n, n, n
+}' > revisions.csv
+awk 'BEGIN {
+  print "species,region"
+  for (n = 0; n < 3000; n++) for (state = 0; state < 50; state++) {
+    printf "East %05d,Land/State %d\nWest %05d,Land/State %d\n", n, state, n, state + 40
+  }
+}' > ranges.csv
+awk 'BEGIN {
+  print "date,species,location"
+  for (n = 0; n < 500000; n++) printf "%d-05-01,Bird %05d,Land/State %d/Site %d\n", 1970 + n % 53, n % 11000, n % 97, n % 1009
+}' > sightings.csv
+
+start=$(date +%s)
+"$PROGRAM" --sightings sightings.csv --revisions revisions.csv --ranges ranges.csv --out results > printed
+echo "500,000 sightings took $(( $(date +%s) - start )) s"
+
+grep -qF 'Life list: 11000 species as recorded, 13000 now (5000 gained, 3000 lost).' printed
+
+# Every sighting is there once, in its place, with its original name.
+tail -n +2 sightings.csv > expected
+awk -F, 'NR > 1 { print $1 "," $4 "," $3 }' results/checklists.csv | cmp - expected
