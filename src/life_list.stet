@@ -1,11 +1,12 @@
 // The life list before and after the revisions.
 import ./migration { Migrated }
+import ./names { is_one_species }
 import ./splits { Species }
 
-// Returns none if the sighting is ambiguous.
+// Returns none if the sighting is ambiguous, whether a split or the birder left it so.
 pub fn settled_species(migrated: Migrated) -> read Species? {
   candidates = migrated.outcome.candidates
-  if candidates.size == 1 { candidates[0] } else { none }
+  if candidates.size == 1 and is_one_species(candidates[0]) { candidates[0] } else { none }
 }
 
 pub type Status = unchanged | changed | ambiguous
@@ -19,11 +20,14 @@ pub type LifeLists { pub readonly before: Set<Species>, pub readonly after: Set<
 
 pub fn LifeLists.of(sightings: [Migrated]) -> LifeLists {
   claim every species: Species {
-    result.before.has(species) == any each in sightings { each.sighting.species == species }
+    result.before.has(species)
+      == (is_one_species(species) and any each in sightings { each.sighting.species == species })
   }
 
   claim every species: Species {
-    result.after.has(species) == any each in sightings { each.outcome.candidates == [species] }
+    result.after.has(species)
+      == (is_one_species(species)
+        and any each in sightings { each.outcome.candidates == [species] })
   }
 
   // The harm: ambiguous sightings can't inflate the count.
@@ -31,7 +35,7 @@ pub fn LifeLists.of(sightings: [Migrated]) -> LifeLists {
 
   var before = Set<Species>(), after = Set<Species>()
   for migrated in sightings {
-    before.add(migrated.sighting.species)
+    if is_one_species(migrated.sighting.species) { before.add(migrated.sighting.species) }
     if settled_species(migrated) is some(species) { after.add(species) }
   }
 

@@ -23,6 +23,12 @@ test "an ambiguous sighting counts for none of its candidates" {
   expect lists.lost() == ["Old"]
 }
 
+test "a name that isn't one species never counts" {
+  lists = LifeLists.of([became("gull sp.", ["gull sp."]), became("A/B", ["Both"])])
+  expect lists.before.is_empty()
+  expect lists.after.keys() == ["Both"]
+}
+
 type Name = a | b | c | d
 
 test "the gains and losses account for the new count" (rows: List<(Name, Name, Name?)>) {

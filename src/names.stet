@@ -15,3 +15,12 @@ pub fn Spellings.new() -> Spellings { Spellings {} }
 pub fn Spellings.species(edit self, name: Str) -> Species {
   @by_key.get_or_insert(key(name), unicode.trim(name))
 }
+
+// Birders also record "gull sp.", "Greater/Lesser Scaup" and hybrids such as "Mallard x Gadwall".
+pub fn is_one_species(name: Str) -> Bool {
+  not (name.has('/') or name.has(';') or name.words().any(word => is_doubtful_word(word)))
+}
+
+fn is_doubtful_word(word: Str) -> Bool {
+  ["sp", "sp.", "spp.", "x", "×"].any(doubtful => word.equals_no_case_ascii(doubtful))
+}

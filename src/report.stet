@@ -107,6 +107,7 @@ fn doubt(candidates: [Species], group: Group, lists: LifeLists) -> List<Text> {
 
 // Says whether it's worth digging out the photographs.
 fn prospect(candidates: [Species], lists: LifeLists) -> Text {
+  if candidates.size == 1 { return "not one species" }
   missing = candidates.filter(candidate => not lists.after.has(candidate))
   if missing.is_empty() { return "all on your list already" }
   if missing.size == candidates.size { return "none on your list yet" }

@@ -57,6 +57,12 @@ test "it says whether settling a sighting could add a species" {
     .contains("East or West (all on your list already)")
 }
 
+test "a name that isn't one species is left uncertain" {
+  text = report_on("2001-01-01,gull sp.,w")
+  expect text.starts_with("Life list: 0 species as recorded, 0 now (0 gained, 0 lost).")
+  expect text.contains("  gull sp. (not one species)\n    line 2: gull sp., 2001-01-01, w\n")
+}
+
 test "no sightings make an empty report" {
   expect report_on("").ends_with("Gained (0)\n\nLost (0)\n\nLeft uncertain (0)\n\nLife list (0)\n")
 }
