@@ -52,7 +52,7 @@ fn World.range(self, bird: Bird, at: Int) -> List<Area> {
   row = @rows.get(at) else return @homes.filter(home => home.0 == bird).map(home => home.1)
   later = @range(bird, at + 1)
   if row.sources() != [bird] { return later }
-  if not row.targets().has(bird) and not later.is_empty() { return later }
+  if not @rows[at..].any(each => each.targets().has(bird)) and not later.is_empty() { return later }
   parts = row.targets().map(target => @range(target, at + 1))
   if parts.any(part => part.is_empty()) { [] } else { parts.flat_map(part => part) }
 }

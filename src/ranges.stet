@@ -27,6 +27,7 @@ pub fn read(text: Str, edit spellings: Spellings) -> Ranges {
 // The table gives each name's latest range, but a split needs the range that the name had at the
 // time. So this goes back through the revisions, and undoes each one's effect on the ranges.
 pub fn attach(take revisions: List<Revision>, take ranges: Ranges) -> List<Frozen<Revision>> {
+  var made_later = Set<Species>()
   for at in reverse 0..revisions.size {
     edit revision = revisions[at]
     if edit revision.change is :split(split) {
@@ -35,7 +36,8 @@ pub fn attach(take revisions: List<Revision>, take ranges: Ranges) -> List<Froze
       }
     }
 
-    undo(revision, edit ranges)
+    undo(revision, made_later, edit ranges)
+    made_later.extend(revision.products())
   }
 
   revisions.map(revision => Frozen.of(revision))
@@ -43,10 +45,13 @@ pub fn attach(take revisions: List<Revision>, take ranges: Ranges) -> List<Froze
 
 // Before it was split or renamed, a species occurred wherever its products do. A lump's range says
 // nothing about where each of its parents was.
-fn undo(revision: Revision, edit ranges: Ranges) {
+fn undo(revision: Revision, made_later: Set<Species>, edit ranges: Ranges) {
   parents = revision.parents()
   [parent] = parents else return
-  if revision.retires(parent) and ranges.has(parent) { return }
+
+  // A name's own rows describe it as it was here only if it's never used again.
+  is_last_use = revision.retires(parent) and not made_later.has(parent)
+  if is_last_use and ranges.has(parent) { return }
 
   if combined_range(revision.products(), ranges) is some(regions) {
     ranges[parent] = regions

@@ -41,6 +41,12 @@ test "a retired name has its own rows, or else the ranges of what it became" {
   expect range_of_a("A,z\nC,x\nE,y", [again, rename]) == ["z"]
 }
 
+test "a retired name that comes back narrower had the wider range before" {
+  away = lump("2010-01-01", ["A"], "C")
+  back = split("2020-01-01", "C", [daughter("A"), daughter("D")])
+  expect range_of_a("A,x\nD,y", [away, back]) == ["x", "y"]
+}
+
 test "a lump's range isn't handed back to its parents" {
   expect range_of_a("C,x", [lump("2010-01-01", ["A", "D"], "C")]).is_empty()
 }
