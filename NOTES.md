@@ -14,3 +14,18 @@
 5. An ambiguous sighting never adds to my life count.
 6. The report adds up: what I had, plus what I gained, less what I lost, is what I have.
 7. My own files are never overwritten, and a mistake in one of them writes nothing.
+
+## Other rules
+- Names and places match regardless of case, extra spaces and the curl of an apostrophe. Accents count. A changed name is spelled as it first appears in the revisions.
+- A name that no revision mentions is kept and counted, so a misspelled one counts as its own species.
+- A name with `/`, `;`, or the word `sp.`, `spp.` or `x` isn't one species. It's marked ambiguous and never counts, unless a revision turns it into a species.
+- The count "as recorded" is of the distinct species names in the sightings file. A rename is one loss and one gain, and a species is lost if all its sightings become ambiguous.
+- A later split acts on each of an ambiguous sighting's candidates separately, so location may narrow one of them while the others stay.
+- A lump forgets which parent a sighting was. If it's split again, only location can tell them apart.
+- The range table gives each name's latest range. In an earlier split, a species that was later split or renamed occurs wherever its products do, unless its name is gone for good and has rows of its own. A lump's range isn't handed back to its parents.
+- A revision of a name that an earlier one retired is a mistake, unless the name has come back.
+- Identical rows are separate sightings. A wholly blank row isn't one.
+- A sightings file that has one of the four added columns is refused, so the output can't be migrated again.
+- An ambiguous sighting's `species` is its candidates with ` / ` between them.
+- Cells are copied exactly, even one that a spreadsheet would take for a formula. The output is UTF-8, with LF and no byte-order mark.
+- `--out` can't be a link, and its parent folder has to exist. A folder that holds just checklists.csv and report.txt is taken for an earlier run's, so edits to those files are lost.
