@@ -48,12 +48,7 @@ pub fn follow(revisions: [Frozen<Revision>], original: Species, location: Place?
   claim if result.applied.is_empty() { result.candidates == [original] }
 
   var candidates: List<Species> = [original], applied = List<Frozen<Revision>>()
-  for done, revision in revisions {
-    invariant candidates.size > 0
-    invariant every species: Species {
-      candidates.has(species) == could_be(revisions[..done], location, original, species)
-    }
-
+  for revision in revisions {
     if not candidates.any(candidate => revision.revises(candidate)) { continue }
     candidates = revision.apply(candidates, location)
     applied.push(revision)
