@@ -53,7 +53,7 @@ Proved, for every input:
   a range, and just one of them occurs there. It never rules out one that occurs there.
 - A sighting's candidates are exactly the species that the revisions applied to it could lead to,
   each listed once. No revision from its `named_on` date onward is skipped.
-- Migration returns each sighting once, in order. One row is written for each, which keeps the
+- Migration returns each sighting once, in order. One row is made for each, which keeps the
   original name and every other cell.
 - A sighting changes only if a revision is recorded as its reason.
 - The life list is exactly the species that are some sighting's only candidate. The gains and losses

@@ -49,11 +49,15 @@ pub fn write(layout: Layout, sightings: [Migrated]) -> Text {
 
   var writer = csv.Writer.for_programs(',', line_ending: :lf)
   writer.write_row(layout.header + added_columns)
-  for migrated in sightings {
-    writer.write_row(updated_row(migrated, layout.species_column))
-  }
-
+  for row in updated_rows(sightings, layout.species_column) { writer.write_row(row) }
   writer.take_text()
+}
+
+fn updated_rows(sightings: [Migrated], species_column: Size) -> List<List<Text>> {
+  claim result.size == sightings.size
+  claim every at, row in result { row == updated_row(sightings[at], species_column) }
+
+  sightings.map(migrated => updated_row(migrated, species_column))
 }
 
 fn updated_row(migrated: Migrated, species_column: Size) -> List<Text> {

@@ -62,6 +62,7 @@ pub fn follow(revisions: [Frozen<Revision>], original: Species, location: Place?
 // as when the birder's field guide was old.
 fn first_to_apply(revisions: [Frozen<Revision>], species: Species, named_on: Date) -> Size {
   claim result <= revisions.size
+  claim if revisions.get(result) is some(first) and first.date < named_on { first.retires(species) }
 
   // The harm: a sighting never misses a revision that came after it.
   claim every at in 0..result { revisions[at].date < named_on }
@@ -75,6 +76,15 @@ fn first_to_apply(revisions: [Frozen<Revision>], species: Species, named_on: Dat
 }
 
 fn outcome_for(revisions: [Frozen<Revision>], sighting: Sighting) -> Outcome {
+  spec applicable = revisions[first_to_apply(revisions, sighting.species, sighting.named_on)..]
+  claim every species: Species {
+    result.candidates.has(species)
+      == could_be(applicable, sighting.location, sighting.species, species)
+  }
+
+  claim result.candidates.all_distinct(candidate => candidate)
+  claim if result.applied.is_empty() { result.candidates == [sighting.species] }
+
   first = first_to_apply(revisions, sighting.species, sighting.named_on)
   follow(revisions[first..], sighting.species, sighting.location)
 }
