@@ -22,7 +22,8 @@
 - The count "as recorded" is of the distinct species names in the sightings file. A rename is one loss and one gain, and a species is lost if all its sightings become ambiguous.
 - A later split acts on each of an ambiguous sighting's candidates separately, so location may narrow one of them while the others stay.
 - A lump forgets which parent a sighting was. If it's split again, only location can tell them apart.
-- The range table gives each name's latest range. In an earlier split, a species that was later split or renamed occurs wherever its products do, unless its name is gone for good and has rows of its own. A lump's range isn't handed back to its parents.
+- The range table gives each name's latest range. In an earlier split, a species that was later split or renamed occurs wherever its products do, unless its name is gone for good and has rows of its own.
+- A lump's range isn't handed back to its parents. If it keeps a parent's name, that parent is known to have occurred only where the lump does and no other parent might, and to have been absent only where the lump is. Anywhere else, an earlier split that made it stays undecided. So list the other parents' ranges too.
 - A revision of a name that an earlier one retired is a mistake, unless the name has come back.
 - Identical rows are separate sightings. A wholly blank row isn't one.
 - A sightings file that has one of the four added columns is refused, so the output can't be migrated again.

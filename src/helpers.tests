@@ -3,12 +3,12 @@ import time { Date }
 import ./places { Place }
 import ./revisions { Lump, Revision }
 import ./sheet { Rejected }
-import ./splits { Daughter, Split }
+import ./splits { Area, Daughter, Split }
 
 pub fn place(text: Str) -> Place { places.parse(text) else panic("that's a place") }
 
 pub fn daughter(species: Str, regions: [Str] = []) -> Daughter {
-  Daughter { species, range: regions.map(region => place(region)) }
+  Daughter { species, range: regions.map(region => Area { region: place(region) }) }
 }
 
 pub fn day(text: Str) -> Date { Date.parse(text) else panic("that's a date") }

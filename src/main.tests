@@ -36,6 +36,39 @@ test "the updated checklists and the report are written" with scenarios {
   })
 }
 
+test "a later lump's range doesn't settle an earlier split" with scenarios {
+  with_tool(() => {
+    write_file(
+      "revisions.csv",
+      """
+        date,change,from,to,by_location
+        2000-07-01,split,Old,A;B,yes
+        2010-07-01,lump,A;C,A,
+        """,
+    )
+    write_file("ranges.csv", "species,region\nA,West\nA,North\nB,East\nC,North\n")
+    write_file(
+      "seen.csv",
+      """
+        date,species,location
+        1990-05-01,Old,North
+        1990-05-01,Old,West
+        1990-05-01,Old,East
+        """,
+    )
+    split = "2000-07-01: Old was split into A and B;"
+    lump = "2010-07-01: A and C were lumped as A."
+    expect run_command(command).exit_code == 0
+    expect read_file("out/checklists.csv") == """
+      date,species,location,original_species,migration,candidates,reason
+      1990-05-01,A / B,North,Old,ambiguous,A; B,{split} A may be listed here only because of a later lump. {lump}
+      1990-05-01,A,West,Old,changed,,{split} only A occurs here. {lump}
+      1990-05-01,B,East,Old,changed,,{split} only B occurs here.
+
+      """
+  })
+}
+
 test "mistakes are listed, and nothing is written" with scenarios {
   with_tool(() => {
     write_file("seen.csv", "{seen}\u{1b}May,Wren,US\n2001-05-01,,US\n")

@@ -57,6 +57,29 @@ fn World.range(self, bird: Bird, at: Int) -> List<Area> {
   if parts.any(part => part.is_empty()) { [] } else { parts.flat_map(part => part) }
 }
 
+// Whether the bird surely occurred `here` just before row `at`. `rivals` has the homes of the birds
+// that it has been lumped with on the way.
+fn World.is_sure(self, bird: Bird, here: Area, at: Int, rivals: [Area]) -> Bool {
+  row = @rows.get(at) else return @homes.any(((resident, home)) => {
+    resident == bird
+      and meets(home, here)
+      and not rivals.any(rival => meets(rival, home) and meets(rival, here))
+  })
+
+  if row.sources().size > 1 and row.sources().has(bird) and row.one == bird {
+    others = row.sources().filter(other => other != bird).map(other => @range(other, at + 1))
+    return not others.any(homes => homes.is_empty())
+      and @is_sure(bird, here, at + 1, rivals + others.flat_map(homes => homes))
+  }
+
+  is_gone = not @rows[at..].any(each => each.targets().has(bird))
+  if row.sources() != [bird] or (is_gone and not @range(bird, at + 1).is_empty()) {
+    return @is_sure(bird, here, at + 1, rivals)
+  }
+
+  row.targets().any(target => @is_sure(target, here, at + 1, rivals))
+}
+
 fn meets(first: Area, second: Area) -> Bool {
   "{first.path}/".starts_with("{second.path}/") or "{second.path}/".starts_with("{first.path}/")
 }
@@ -70,7 +93,7 @@ fn World.fates(self, bird: Bird, area: Area?, at: Int) -> List<Text> {
   is_mapped = next.all(target => not @range(target, at + 1).is_empty())
   if row.is_split and row.is_marked and is_mapped and area is some(here) {
     present = next.filter(target => @range(target, at + 1).any(home => meets(home, here)))
-    if present.size == 1 { next = present }
+    if present.size == 1 and @is_sure(present[0], here, at + 1, []) { next = present }
   }
 
   Set.of(next.flat_map(target => @fates(target, area, at + 1))).keys().sorted()

@@ -15,10 +15,14 @@ pub spec fn is_inside(inner: Place, outer: Place) -> Bool {
   outer.size <= inner.size and every at in 0..outer.size { inner[at] == outer[at] }
 }
 
+pub spec fn meet(first: Place, second: Place) -> Bool {
+  is_inside(first, second) or is_inside(second, first)
+}
+
 // A vague location such as US overlaps every region inside it, since the bird could have been in
 // any of them.
 pub fn overlap(first: Place, second: Place) -> Bool {
-  claim result == (is_inside(first, second) or is_inside(second, first))
+  claim result == meet(first, second)
 
   depth = min(first.size, second.size)
   first[..depth] == second[..depth]

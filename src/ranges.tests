@@ -1,4 +1,5 @@
-import ./helpers { daughter, lump, mistakes_in, split }
+import ./helpers { daughter, lump, mistakes_in, place, split }
+import ./splits { Verdict }
 
 fn read_rows(rows: Str) -> Ranges {
   var spellings = Spellings.new()
@@ -10,7 +11,7 @@ fn range_of_a(rows: Str, later: [Revision] = []) -> List<Text> {
   first = split("2000-01-01", "Old", [daughter("A"), daughter("B")])
   attached = attach([first] + later, read_rows(rows))
   :split(found) = attached[0].change else panic("that's a split")
-  found.daughters[0].range.map(region => region.join("/"))
+  found.daughters[0].range.map(area => area.region.join("/"))
 }
 
 test "a species has the regions of all its rows" {
@@ -49,4 +50,49 @@ test "a retired name that comes back narrower had the wider range before" {
 
 test "a lump's range isn't handed back to its parents" {
   expect range_of_a("C,x", [lump("2010-01-01", ["A", "D"], "C")]).is_empty()
+}
+
+// Returns what a split of Old into A and B, which comes before `later`, makes of a sighting.
+fn verdict(location: Str, rows: Str, later: [Revision]) -> Verdict {
+  first = split("2000-01-01", "Old", [daughter("A"), daughter("B")])
+  attached = attach([first] + later, read_rows(rows))
+  :split(found) = attached[0].change else panic("that's a split")
+  found.decide(place(location))
+}
+
+const rows_around_a = "A,West\nA,North\nB,East\n"
+const unsure_of_a: Verdict = :undecided(:only_as_lumped(["A"]))
+
+fn a_takes_in_c() -> Revision { lump("2010-01-01", ["A", "C"], "A") }
+
+test "a lump that keeps a name is no evidence where another of its parents occurs" {
+  rows = "{rows_around_a}C,North"
+  expect verdict("North", rows, [a_takes_in_c()]) == unsure_of_a
+  expect verdict("West", rows, [a_takes_in_c()]) == :only("A")
+  expect verdict("East", rows, [a_takes_in_c()]) == :only("B")
+}
+
+test "nor is it evidence that the parent was absent there" {
+  expect verdict("North", "{rows_around_a}C,North\nB,North", [a_takes_in_c()]) == unsure_of_a
+}
+
+test "a parent with no range could account for any of a lump's" {
+  expect verdict(each("West", "North"), rows_around_a, [a_takes_in_c()]) == unsure_of_a
+  expect verdict("East", rows_around_a, [a_takes_in_c()]) == :only("B")
+}
+
+test "only the part of a region that another parent has is in doubt" {
+  rows = "A,US\nA,Peru/Lima\nA,Peru/Cusco\nB,Cuba\nC,US/Ohio\nC,Peru/Lima"
+  expect verdict(each("US/Ohio/Akron", "US", "Peru/Lima"), rows, [a_takes_in_c()]) == unsure_of_a
+  expect verdict(each("US/Utah", "Peru"), rows, [a_takes_in_c()]) == :only("A")
+}
+
+test "a lump's range stays in doubt through later revisions" {
+  (later, rows) = each(
+    (lump("2020-01-01", ["A"], "D"), "D,West\nD,North\nB,East\nC,North"),
+    (lump("2020-01-01", ["A", "D"], "A"), "{rows_around_a}C,North\nD,South"),
+    (split("2020-01-01", "A", [daughter("A"), daughter("C")]), "A,West\nB,East\nC,North"),
+  )
+  expect verdict("North", rows, [a_takes_in_c(), later]) == unsure_of_a
+  expect verdict("West", rows, [a_takes_in_c(), later]) == :only("A")
 }

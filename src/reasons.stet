@@ -30,6 +30,8 @@ fn finding(verdict: Verdict) -> Text {
     :undecided(:unknown_range(unmapped)) => "the range of {join(unmapped, "and")} is unknown"
     :undecided(:none_occurs) => "none of them is listed for this location"
     :undecided(:several_occur(present)) => "{join(present, "and")} occur here"
+    :undecided(:only_as_lumped(unsure)) =>
+      "{join(unsure, "and")} may be listed here only because of a later lump"
   }
 }
 
