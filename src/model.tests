@@ -47,13 +47,41 @@ fn valid_rows(drawn: [Row]) -> List<Row> {
   rows
 }
 
-// Where the bird occurred just before row `at`, or nothing if that's unknown.
+// The birds that go into row `at`, including a target that an earlier row had left in use.
+fn World.members(self, at: Int) -> List<Bird> {
+  Bird.all.filter(bird => {
+    latest = @rows[..at].last_where(row => row.sources().has(bird) or row.targets().has(bird))
+    is_in_use = latest is some(row) and row.targets().has(bird)
+    @rows[at].sources().has(bird) or (@rows[at].targets().has(bird) and is_in_use)
+  })
+}
+
+// Whether the bird's range after row `at` is also the range that it had before.
+fn World.keeps_range(self, bird: Bird, at: Int) -> Bool {
+  row = @rows[at]
+  members = @members(at)
+  if not members.has(bird) { return row.is_split or row.one != bird }
+  if row.targets().has(bird) { return false }
+
+  is_gone = not @rows[at..].any(each => each.targets().has(bird))
+  has_rows = not @range(bird, at + 1).is_empty()
+  if not row.is_split and members.size > 1 { is_gone or has_rows } else { is_gone and has_rows }
+}
+
+// The birds whose ranges after row `at` make up this one's range before it.
+fn World.heirs(self, bird: Bird, at: Int) -> List<Bird> {
+  if @keeps_range(bird, at) { return [bird] }
+  if @rows[at].sources().has(bird) { return @rows[at].targets() }
+  if @members(at).has(bird) { [bird] } else { [] }
+}
+
+// Where the bird may have occurred just before row `at`, or nothing if that's unknown.
 fn World.range(self, bird: Bird, at: Int) -> List<Area> {
-  row = @rows.get(at) else return @homes.filter(home => home.0 == bird).map(home => home.1)
-  later = @range(bird, at + 1)
-  if row.sources() != [bird] { return later }
-  if not @rows[at..].any(each => each.targets().has(bird)) and not later.is_empty() { return later }
-  parts = row.targets().map(target => @range(target, at + 1))
+  if at == @rows.size {
+    return @homes.filter(home => home.0 == bird).map(home => home.1)
+  }
+
+  parts = @heirs(bird, at).map(heir => @range(heir, at + 1))
   if parts.any(part => part.is_empty()) { [] } else { parts.flat_map(part => part) }
 }
 
@@ -66,18 +94,15 @@ fn World.is_sure(self, bird: Bird, here: Area, at: Int, rivals: [Area]) -> Bool 
       and not rivals.any(rival => meets(rival, home) and meets(rival, here))
   })
 
-  if row.sources().size > 1 and row.sources().has(bird) and row.one == bird {
-    others = row.sources().filter(other => other != bird).map(other => @range(other, at + 1))
-    return not others.any(homes => homes.is_empty())
-      and @is_sure(bird, here, at + 1, rivals + others.flat_map(homes => homes))
-  }
-
-  is_gone = not @rows[at..].any(each => each.targets().has(bird))
-  if row.sources() != [bird] or (is_gone and not @range(bird, at + 1).is_empty()) {
-    return @is_sure(bird, here, at + 1, rivals)
-  }
-
-  row.targets().any(target => @is_sure(target, here, at + 1, rivals))
+  if @keeps_range(bird, at) { return @is_sure(bird, here, at + 1, rivals) }
+  @heirs(bird, at).any(heir => {
+    others =
+      @members(at).filter(other => other != bird and (other == heir or row.sources().has(other)))
+    homes = others.map(other => @range(other, at + 1))
+    others.all(other => @keeps_range(other, at))
+      and not homes.any(each => each.is_empty())
+      and @is_sure(heir, here, at + 1, rivals + homes.flat_map(each => each))
+  })
 }
 
 fn meets(first: Area, second: Area) -> Bool {

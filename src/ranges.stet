@@ -1,7 +1,7 @@
 // Reads the table of ranges, and gives each split the ranges of its species.
 import ./names { Spellings }
 import ./places
-import ./revisions { Lump, Revision }
+import ./revisions { Revision }
 import ./sheet
 import ./splits { Area, Species }
 
@@ -27,6 +27,7 @@ pub fn read(text: Str, edit spellings: Spellings) -> Ranges {
 // The table gives each name's latest range, but a split needs the range that the name had at the
 // time. So this goes back through the revisions, and undoes each one's effect on the ranges.
 pub fn attach(take revisions: List<Revision>, take ranges: Ranges) -> List<Frozen<Revision>> {
+  sources = sources_of_each(revisions)
   var made_later = Set<Species>()
   for at in reverse 0..revisions.size {
     edit revision = revisions[at]
@@ -36,37 +37,58 @@ pub fn attach(take revisions: List<Revision>, take ranges: Ranges) -> List<Froze
       }
     }
 
-    undo(revision, made_later, edit ranges)
+    undo(revision, sources[at], made_later, edit ranges)
     made_later.extend(revision.products())
   }
 
   revisions.map(revision => Frozen.of(revision))
 }
 
-fn undo(revision: Revision, made_later: Set<Species>, edit ranges: Ranges) {
-  if revision.change is :lump(lump) and lump.parents.size > 1 {
-    return undo_lump(lump, edit ranges)
+// For each revision, returns the species that went into its products. They're its parents, and any
+// product that was in use already, as when C is renamed A and so is lumped with it.
+fn sources_of_each(revisions: [Revision]) -> List<List<Species>> {
+  var sources = List<List<Species>>(), in_use = Set<Species>()
+  for revision in revisions {
+    for parent in revision.parents() { _ = in_use.swap_remove(parent) }
+    sources.push(revision.parents() + revision.products().filter(product => in_use.has(product)))
+    in_use.extend(revision.products())
   }
 
-  // Before it was split or renamed, a species occurred wherever its products do. Its own rows
-  // describe it as it was here only if its name is never used again.
-  parent = revision.parents()[0]
-  is_last_use = revision.retires(parent) and not made_later.has(parent)
-  if is_last_use and ranges.has(parent) { return }
-
-  if combined_range(revision.products(), ranges) is some(areas) {
-    ranges[parent] = areas
-  } else {
-    _ = ranges.swap_remove(parent)
-  }
+  sources
 }
 
-// If a lump keeps a parent's name, the rows for that name cover the other parents too.
-fn undo_lump(lump: Lump, edit ranges: Ranges) {
-  if not lump.parents.has(lump.species) { return }
-  whole = ranges.get(lump.species) else return
-  others = combined_range(lump.parents.filter(parent => parent != lump.species), ranges)
-  ranges[lump.species] = Set.of(share(whole.keys(), others?.keys()))
+fn undo(revision: Revision, sources: [Species], made_later: Set<Species>, edit ranges: Ranges) {
+  if revision.change is :lump(lump) and sources.size > 1 {
+    return undo_lump(lump.species, sources, made_later, edit ranges)
+  }
+
+  // A name's own rows describe it as it was here only if it's never used again.
+  parent = sources[0]
+  has_own_rows = revision.retires(parent) and not made_later.has(parent) and ranges.has(parent)
+  for joined in sources[1..] {
+    whole = ranges.get(joined) else continue
+    ranges[joined] =
+      Set.of(share(whole.keys(), if has_own_rows { ranges[parent].keys() } else { none }))
+  }
+
+  // Before it was split or renamed, a species occurred wherever its products do.
+  combined = combined_range(revision.products(), ranges)
+
+  // An earlier species with a rename's new name was another bird.
+  if revision.change is :lump(rename) { _ = ranges.swap_remove(rename.species) }
+  if has_own_rows { return }
+  if combined is some(areas) { ranges[parent] = areas } else { _ = ranges.swap_remove(parent) }
+}
+
+// A lump's range covers all its members. One that has no rows of its own, because the lump or a
+// later revision took its name, gets only a share of it.
+fn undo_lump(lumped: Species, members: [Species], made_later: Set<Species>, edit ranges: Ranges) {
+  whole = ranges.swap_remove(lumped) else return
+  for member in members {
+    if ranges.has(member) or not (member == lumped or made_later.has(member)) { continue }
+    others = combined_range(members.filter(other => other != member), ranges)
+    ranges[member] = Set.of(share(whole.keys(), others?.keys()))
+  }
 }
 
 // Returns the range of one species in a lump, given the whole lump's and that of the others in it.

@@ -96,3 +96,30 @@ test "a lump's range stays in doubt through later revisions" {
   expect verdict("North", rows, [a_takes_in_c(), later]) == unsure_of_a
   expect verdict("West", rows, [a_takes_in_c(), later]) == :only("A")
 }
+
+test "a lump's range isn't handed back by way of a name that came back or was in use" {
+  away = lump("2010-01-01", ["A", "C"], "D")
+  later: List<Revision> = each(
+    [away, lump("2020-01-01", ["D"], "A")],
+    [lump("2010-01-01", ["C"], "A")],
+    [lump("2010-01-01", ["C", "E"], "A")],
+    [split("2010-01-01", "C", [daughter("A"), daughter("E")])],
+  )
+  rows = "{rows_around_a}C,North\nE,South"
+  expect verdict("North", rows, later) == unsure_of_a
+  expect verdict("East", rows, later) == :only("B")
+}
+
+test "a name that comes back for a wider lump has no earlier range" {
+  later = [lump("2010-01-01", ["A", "C"], "D"), lump("2020-01-01", ["D", "E"], "A")]
+  expect range_of_a("{rows_around_a}C,North\nE,South", later).is_empty()
+}
+
+test "a lump that's split again gives its parents their own ranges" {
+  later = [
+    lump("2010-01-01", ["A", "C"], "D"),
+    split("2020-01-01", "D", [daughter("A"), daughter("C")]),
+  ]
+  expect verdict("West", "A,West\nB,East\nC,East", later) == :only("A")
+  expect verdict("East", "A,West\nB,East\nC,East", later) == :only("B")
+}
