@@ -4,7 +4,7 @@ import ./splits { Species }
 
 // Ignores case, extra spaces and the curl of an apostrophe, which spreadsheets add unasked.
 pub fn key(name: Str) -> Text {
-  unicode.name_key(name).replace("’", "'").replace("\u{a0}", " ").words().list().join(" ")
+  unicode.words(unicode.name_key(name).replace("’", "'")).join(" ")
 }
 
 // Spells each species the way that it was first written.
@@ -18,7 +18,7 @@ pub fn Spellings.species(edit self, name: Str) -> Species {
 
 // Birders also record "gull sp.", "Greater/Lesser Scaup" and hybrids such as "Mallard x Gadwall".
 pub fn is_one_species(name: Str) -> Bool {
-  not (name.has('/') or name.has(';') or name.words().any(word => is_doubtful_word(word)))
+  not (name.has('/') or name.has(';') or unicode.words(name).any(word => is_doubtful_word(word)))
 }
 
 fn is_doubtful_word(word: Str) -> Bool {

@@ -9,3 +9,9 @@ test "a group, a choice or a hybrid isn't one species" {
   expect not is_one_species(each("gull sp.", "Gull SP", "A/B Scaup", "A; B", "A x B", "A × B"))
   expect is_one_species(each("Xantus's Murrelet", "Fox Sparrow", "Ibis", "Spinetail"))
 }
+
+test "any kind of space separates words" {
+  name = "gull{each("\u{a0}", "\u{2003}", "\u{202f}", "\t", "  ")}sp."
+  expect key(name) == "gull sp."
+  expect not is_one_species(name)
+}
