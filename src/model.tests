@@ -9,7 +9,15 @@ import ./report
 import ./revision_table
 
 // There are few of each, so that names are often reused and dates often tie.
-type Bird = a | b | c | d | e
+table Bird | label: Str {
+  ash      | "Ash's Owl"
+  bay      | "Bay Wren"
+  cliff    | "Cliff Tit"
+  dune     | "Dune Lark"
+  eider    | "Rüppell's Eider"
+  gull     | "gull sp."
+}
+
 type Year = Int where 2000 <= it <= 2003
 
 table Area | path: Str {
@@ -20,9 +28,39 @@ table Area | path: Str {
   island   | "Sx"
 }
 
-data Row { year: Year, is_split: Bool, one: Bird, many: List<Bird>, is_marked: Bool }
-data Seen { year: Year, bird: Bird, area: Area? }
-data World { rows: List<Row>, homes: List<(Bird, Area)> }
+// The ways that a person might type the same name or place.
+type Typing = plain | shouted | pasted
+
+fn Typing.spell(self, text: Str) -> Text {
+  match self {
+    :plain => text
+    :shouted => text.upper_ascii().replace("ü", "Ü")
+    :pasted => " {text.replace(" ", "\u{a0}").replace("'", "’")}  "
+  }
+}
+
+data Row {
+  year: Year,
+  is_split: Bool,
+  one: Bird,
+  many: List<Bird>,
+  is_marked: Bool,
+  typing: Typing,
+}
+
+data Home { bird: Bird, area: Area, typing: Typing }
+
+data Seen {
+  year: Year,
+  named_in: Year?,
+  bird: Bird,
+  area: Area?,
+  typing: Typing,
+  is_after_blank: Bool,
+}
+
+// `table` has the revisions as the file lists them, and `rows` has them in order of date.
+data World { table: List<Row>, rows: List<Row>, homes: List<Home>, sightings: List<Seen> }
 
 fn Row.sources(self) -> List<Bird> {
   if @is_split { [@one] } else { @many }
@@ -33,18 +71,34 @@ fn Row.targets(self) -> List<Bird> {
 }
 
 // Leaves out the rows that the program refuses, which revision_table.tests covers.
-fn valid_rows(drawn: [Row]) -> List<Row> {
-  var rows = List<Row>(), in_use = Set.of(Bird.all)
-  for each in drawn.sorted_by(row => row.year) {
-    row = Row { ..each, many: Set.of(each.many).keys() }
-    if row.many.size < (if row.is_split { 2 } else { 1 }) { continue }
-    if not row.sources().all(bird => in_use.has(bird)) { continue }
-    in_use.retain(bird => not row.sources().has(bird))
-    in_use.extend(row.targets())
-    rows.push(row)
+fn World.of(drawn: [Row], homes: [Home], sightings: [Seen]) -> World {
+  tidied = drawn.map(row => Row { ..row, many: Set.of(row.many).keys() })
+  var kept = List<Int>(), retired = Set<Bird>()
+  for year in 2000..=2003 {
+    for at, row in tidied {
+      if row.year != year or row.many.size < (if row.is_split { 2 } else { 1 }) { continue }
+      if row.sources().any(bird => retired.has(bird)) { continue }
+      retired.extend(row.sources())
+      retired.retain(bird => not row.targets().has(bird))
+      kept.push(at)
+    }
   }
 
-  rows
+  World {
+    table: kept.sorted().map(at => tidied[at]),
+    rows: kept.map(at => tidied[at]),
+    homes,
+    sightings,
+  }
+}
+
+// A name is shown as it's first typed, in the revisions, or else the ranges, or else the sightings.
+fn World.shown(self, bird: Bird) -> Text {
+  typing = @table.first_where(row => row.one == bird or row.many.has(bird))?.typing
+    else @homes.first_where(home => home.bird == bird)?.typing
+    else @sightings.first_where(seen => seen.bird == bird)?.typing
+    else panic("a bird that's shown was typed somewhere")
+  copy typing.spell(bird.label).trim()
 }
 
 // The birds that go into row `at`, including a target that an earlier row had left in use.
@@ -78,7 +132,7 @@ fn World.heirs(self, bird: Bird, at: Int) -> List<Bird> {
 // Where the bird may have occurred just before row `at`, or nothing if that's unknown.
 fn World.range(self, bird: Bird, at: Int) -> List<Area> {
   if at == @rows.size {
-    return @homes.filter(home => home.0 == bird).map(home => home.1)
+    return @homes.filter(home => home.bird == bird).map(home => home.area)
   }
 
   parts = @heirs(bird, at).map(heir => @range(heir, at + 1))
@@ -88,10 +142,8 @@ fn World.range(self, bird: Bird, at: Int) -> List<Area> {
 // Whether the bird surely occurred `here` just before row `at`. `rivals` has the homes of the birds
 // that it has been lumped with on the way.
 fn World.is_sure(self, bird: Bird, here: Area, at: Int, rivals: [Area]) -> Bool {
-  row = @rows.get(at) else return @homes.any(((resident, home)) => {
-    resident == bird
-      and meets(home, here)
-      and not rivals.any(rival => meets(rival, home) and meets(rival, here))
+  row = @rows.get(at) else return @range(bird, at).any(home => {
+    meets(home, here) and not rivals.any(rival => meets(rival, home) and meets(rival, here))
   })
 
   if @keeps_range(bird, at) { return @is_sure(bird, here, at + 1, rivals) }
@@ -109,9 +161,9 @@ fn meets(first: Area, second: Area) -> Bool {
   "{first.path}/".starts_with("{second.path}/") or "{second.path}/".starts_with("{first.path}/")
 }
 
-// The names that the bird could have after row `at` and all that follow it.
-fn World.fates(self, bird: Bird, area: Area?, at: Int) -> List<Text> {
-  row = @rows.get(at) else return [bird.name]
+// The birds that this one could be after row `at` and all that follow it.
+fn World.fates(self, bird: Bird, area: Area?, at: Int) -> List<Bird> {
+  row = @rows.get(at) else return [bird]
   if not row.sources().has(bird) { return @fates(bird, area, at + 1) }
 
   var next = row.targets()
@@ -121,65 +173,84 @@ fn World.fates(self, bird: Bird, area: Area?, at: Int) -> List<Text> {
     if present.size == 1 and @is_sure(present[0], here, at + 1, []) { next = present }
   }
 
-  Set.of(next.flat_map(target => @fates(target, area, at + 1))).keys().sorted()
+  Set.of(next.flat_map(target => @fates(target, area, at + 1))).keys()
 }
 
-fn World.candidates(self, seen: Seen) -> List<Text> {
+fn World.candidates(self, seen: Seen) -> List<Bird> {
   var first = 0
   for at, row in @rows {
-    if row.year >= seen.year { break }
+    if row.year >= (seen.named_in else seen.year) { break }
     if row.targets().has(seen.bird) { first = at + 1 }
   }
 
-  @fates(seen.bird, seen.area, first)
+  @fates(seen.bird, seen.area, first).sorted_by(bird => @shown(bird))
 }
 
-fn cell(birds: [Bird]) -> Text { birds.map(bird => bird.name).join(";") }
+fn World.settled(self, seen: Seen) -> Bird? {
+  [bird] = @candidates(seen) else return none
+  if bird is :gull { none } else { bird }
+}
 
-fn World.run(self, sightings: [Seen]) -> (Text, report.Report) {
-  var revisions = "date,change,from,to,by_location\n"
-  for row in @rows {
-    kind = if row.is_split { "split" } else if row.many.size == 1 { "rename" } else { "lump" }
-    mark = if row.is_marked { "yes" } else { "no" }
-    revisions.add("{row.year}-07-01,{kind},{cell(row.sources())},{cell(row.targets())},{mark}\n")
-  }
+fn World.status(self, seen: Seen) -> Text {
+  bird = @settled(seen) else return "ambiguous"
+  if bird == seen.bird { "unchanged" } else { "changed" }
+}
 
-  homes = @homes.map(((bird, area)) => "{bird.name},{area.path}\n").join("")
-  seen = sightings.map(each => "{each.year}-07-01,{each.bird.name},{each.area?.path else ""}\n")
+fn Row.line(self) -> Text {
+  kind = if @is_split { "split" } else if @many.size == 1 { "rename" } else { "lump" }
+  sides =
+    [@sources(), @targets()].map(birds => birds.map(bird => @typing.spell(bird.label)).join(";"))
+  "{@year}-07-01,{kind},{sides.join(",")},{if @is_marked { "yes" } else { "no" }}\n"
+}
+
+fn Home.line(self) -> Text { "{@typing.spell(@bird.label)},{@typing.spell(@area.path)}\n" }
+
+fn Seen.cells(self) -> List<Text> {
+  named_on = @named_in.map(year => "{year}-07-01") else ""
+  ["{@year}-07-01", @typing.spell(@bird.label), @typing.spell(@area?.path else ""), named_on]
+}
+
+fn Seen.lines(self) -> Text {
+  "{if @is_after_blank { ", ,,\n" } else { "" }}{@cells().join(",")}\n"
+}
+
+fn World.run(self) -> (Text, report.Report) {
+  revisions = "date,change,from,to,by_location\n" + @table.map(row => row.line()).join("")
+  homes = "species,region\n" + @homes.map(home => home.line()).join("")
+  seen = "date,species,location,named_on\n" + @sightings.map(each => each.lines()).join("")
 
   var spellings = names.Spellings.new()
   listed = revision_table.read(revisions, edit spellings)
-  regions = ranges.read("species,region\n{homes}", edit spellings)
-  recorded = checklists.read("date,species,location\n{seen.join("")}", edit spellings)
+  regions = ranges.read(homes, edit spellings)
+  recorded = checklists.read(seen, edit spellings)
   migrated = migration.migrate(ranges.attach(listed, regions), recorded.sightings)
   (checklists.write(recorded.layout, migrated), report.write(migrated))
 }
 
 test "the checklists and the counts match the model" (
   drawn: [Row; 8],
-  homes: [(Bird, Area); 7],
+  homes: [Home; 9],
   sightings: List<Seen>,
 ) {
-  world = World { rows: valid_rows(drawn), homes: copy homes[..] }
-  (text, written) = world.run(sightings)
+  world = World.of(drawn, homes, sightings)
+  (text, written) = world.run()
   rows = csv.rows(text, ',')
   expect rows.size == sightings.size + 1
 
-  var before = Set<Text>(), after = Set<Text>()
   for at, seen in sightings {
-    candidates = world.candidates(seen)
-    [date, species, location, original, status, listed, reason] =
-      rows[at + 1] else panic("a row has seven cells")
-    expect date == "{seen.year}-07-01" and location == (seen.area?.path else "")
-    expect original == seen.bird.name
-    expect species == candidates.join(" / ")
-    expect (status == "ambiguous") == (candidates.size > 1)
-    expect listed == if candidates.size > 1 { candidates.join("; ") } else { "" }
-    expect species == original or not reason.is_empty()
-    before.add(seen.bird.name)
-    if candidates.size == 1 { after.add(candidates[0]) }
+    candidates = world.candidates(seen).map(bird => world.shown(bird))
+    status = world.status(seen)
+    var cells = seen.cells()
+    original = copy cells[1]
+    if status != "unchanged" { cells[1] = candidates.join(" / ") }
+    listed = if status == "ambiguous" { candidates.join("; ") } else { "" }
+    reason = rows[at + 1].last() else panic("a row has cells")
+    expect rows[at + 1] == cells + [original, status, listed, reason]
+    expect world.candidates(seen) == [seen.bird] or not reason.is_empty()
   }
 
+  before = Set.of(sightings.map(seen => seen.bird).filter(bird => bird is not :gull))
+  after = Set.of(sightings.filter_map(seen => world.settled(seen)))
   changes = "{after.difference(before).size} gained, {before.difference(after).size} lost"
   expect written.summary.lines()[0]
     == "Life list: {before.size} species as recorded, {after.size} now ({changes})."
