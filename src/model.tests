@@ -59,6 +59,9 @@ data Seen {
   is_after_blank: Bool,
 }
 
+// What a bird ends up as, and the rows that revise it on the way.
+data Fate { bird: Bird, rows: List<Int> }
+
 // `table` has the revisions as the file lists them, and `rows` has them in order of date.
 data World { table: List<Row>, rows: List<Row>, homes: List<Home>, sightings: List<Seen> }
 
@@ -161,29 +164,79 @@ fn meets(first: Area, second: Area) -> Bool {
   "{first.path}/".starts_with("{second.path}/") or "{second.path}/".starts_with("{first.path}/")
 }
 
-// The birds that this one could be after row `at` and all that follow it.
-fn World.fates(self, bird: Bird, area: Area?, at: Int) -> List<Bird> {
-  row = @rows.get(at) else return [bird]
-  if not row.sources().has(bird) { return @fates(bird, area, at + 1) }
+// What split `at` leaves of its parent, and why.
+fn World.verdict(self, area: Area?, at: Int) -> (List<Bird>, Text) {
+  all = @rows[at].many
+  if not @rows[at].is_marked { return (all, "location can't decide this split") }
+  here = area else return (all, "the sighting has no location")
+  unmapped = all.filter(bird => @range(bird, at + 1).is_empty())
+  possible = all.filter(bird => @range(bird, at + 1).any(home => meets(home, here)))
+  sure = possible.filter(bird => @is_sure(bird, here, at + 1, []))
+  unsure = possible.filter(bird => not sure.has(bird))
 
-  var next = row.targets()
-  is_mapped = next.all(target => not @range(target, at + 1).is_empty())
-  if row.is_split and row.is_marked and is_mapped and area is some(here) {
-    present = next.filter(target => @range(target, at + 1).any(home => meets(home, here)))
-    if present.size == 1 and @is_sure(present[0], here, at + 1, []) { next = present }
+  if unmapped.size > 0 { return (all, "the range of {@list(unmapped)} is unknown") }
+  if sure.size > 1 { return (all, "{@list(sure)} occur here") }
+  if unsure.size > 0 {
+    return (all, "{@list(unsure)} may be listed here only because of a later lump")
   }
 
-  Set.of(next.flat_map(target => @fates(target, area, at + 1))).keys()
+  if sure.size == 1 { return (sure, "only {@list(sure)} occurs here") }
+  (all, "none of them is listed for this location")
 }
 
-fn World.candidates(self, seen: Seen) -> List<Bird> {
+fn World.list(self, birds: [Bird], conjunction: Str = "and") -> Text {
+  var text = ""
+  for at, bird in birds {
+    text += if at == 0 { "" } else if at == birds.size - 1 { " {conjunction} " } else { ", " }
+    text += @shown(bird)
+  }
+
+  text
+}
+
+// Every way that the bird could go through row `at` and all that follow it.
+fn World.fates(self, bird: Bird, area: Area?, at: Int) -> List<Fate> {
+  row = @rows.get(at) else return [Fate { bird, rows: [] }]
+  if not row.sources().has(bird) { return @fates(bird, area, at + 1) }
+
+  next = if row.is_split { @verdict(area, at).0 } else { row.targets() }
+  next
+    .flat_map(target => @fates(target, area, at + 1))
+    .map(fate => Fate { bird: fate.bird, rows: [at] + fate.rows })
+}
+
+fn World.fates_of(self, seen: Seen) -> List<Fate> {
   var first = 0
   for at, row in @rows {
     if row.year >= (seen.named_in else seen.year) { break }
     if row.targets().has(seen.bird) { first = at + 1 }
   }
 
-  @fates(seen.bird, seen.area, first).sorted_by(bird => @shown(bird))
+  @fates(seen.bird, seen.area, first)
+}
+
+fn World.candidates(self, seen: Seen) -> List<Bird> {
+  @by_name(@fates_of(seen).map(fate => fate.bird))
+}
+
+fn World.by_name(self, birds: [Bird]) -> List<Bird> {
+  Set.of(birds).keys().sorted_by(bird => @shown(bird))
+}
+
+fn World.reasons(self, seen: Seen) -> List<Text> {
+  Set.of(@fates_of(seen).flat_map(fate => fate.rows)).keys().sorted().map(at => {
+    row = @rows[at]
+    (from, to) = (@list(row.sources()), @list(row.targets()))
+    event = if row.is_split {
+      "was split into {to}; {@verdict(seen.area, at).1}"
+    } else if row.many.size == 1 {
+      "was renamed {to}"
+    } else {
+      "were lumped as {to}"
+    }
+
+    "{row.year}-07-01: {from} {event}."
+  })
 }
 
 fn World.settled(self, seen: Seen) -> Bird? {
@@ -195,6 +248,102 @@ fn World.status(self, seen: Seen) -> Text {
   bird = @settled(seen) else return "ambiguous"
   if bird == seen.bird { "unchanged" } else { "changed" }
 }
+
+// Groups the values by key, in the order that the keys first appear.
+fn grouped<K: Key + Copy, V: Copy>(pairs: [(K, V)]) -> Map<K, List<V>> {
+  var groups = Map<K, List<V>>()
+  for (key, value) in pairs { groups.get_or_insert(key, []).push(value) }
+  groups
+}
+
+fn count(sightings: Int) -> Text {
+  "{sightings} sighting{if sightings == 1 { "" } else { "s" }}"
+}
+
+fn World.report_lines(self) -> List<Text> {
+  by_date = @sightings.sorted_by(seen => seen.year)
+  before = @by_name(by_date.map(seen => seen.bird).filter(bird => bird is not :gull))
+  after = @by_name(by_date.filter_map(seen => @settled(seen)))
+  gained = after.filter(bird => not before.has(bird))
+  lost = before.filter(bird => not after.has(bird))
+  statuses = ["unchanged", "changed", "ambiguous"].map(status => {
+    "{by_date.count(seen => @status(seen) == status)} {status}"
+  })
+
+  changes = "{gained.size} gained, {lost.size} lost"
+  var lines: List<Text> = [
+    "Life list: {before.size} species as recorded, {after.size} now ({changes}).",
+    "{count(by_date.size)}: {statuses.join(", ")}.",
+    "",
+    "Gained ({gained.size})",
+  ]
+  for bird in gained {
+    lines.push("  {@shown(bird)}")
+    seen_as = by_date.filter(seen => @settled(seen) == bird).map(seen => (seen.bird, seen))
+    for recorded, group in grouped(seen_as) {
+      lines.push("    {count(group.size)} recorded as {@shown(recorded)}")
+    }
+  }
+
+  lines.append(["", "Lost ({lost.size})"])
+  for bird in lost {
+    lines.push("  {@shown(bird)}")
+    became = by_date.filter(seen => seen.bird == bird).map(seen => (@candidates(seen), seen))
+    for candidates, group in grouped(became) {
+      state = if candidates.size == 1 { "now" } else { "now uncertain:" }
+      lines.push("    {count(group.size)} {state} {@list(candidates, "or")}")
+    }
+  }
+
+  lines + @uncertain_lines(after) + @life_list_lines(after)
+}
+
+fn World.uncertain_lines(self, life_list: [Bird]) -> List<Text> {
+  var numbered = List<(Int, Seen)>(), line = 1
+  for seen in @sightings {
+    line += if seen.is_after_blank { 2 } else { 1 }
+    if @settled(seen) is none { numbered.push((line, seen)) }
+  }
+
+  numbered.sort_by(each => each.1.year)
+  groups = grouped(numbered.map(each => (@candidates(each.1), each)))
+  var lines: List<Text> = ["", "Left uncertain ({groups.size})"]
+  for candidates in groups.keys().sorted_by(birds => birds.map(bird => @shown(bird))) {
+    new = candidates.filter(bird => not life_list.has(bird))
+    prospect = if candidates.size == 1 {
+      "not one species"
+    } else if new.is_empty() {
+      "all on your list already"
+    } else if new == candidates {
+      "none on your list yet"
+    } else {
+      "{@list(new, "or")} would be new"
+    }
+
+    lines.push("  {@list(candidates, "or")} ({prospect})")
+    for reasons, group in grouped(groups[candidates].map(each => (@reasons(each.1), each))) {
+      for (number, seen) in group {
+        place = if seen.area is none { "no location" } else { seen.place() }
+        lines.push("    line {number}: {@shown(seen.bird)}, {seen.year}-07-01, {place}")
+      }
+
+      for reason in reasons { lines.push("      {reason}") }
+    }
+  }
+
+  lines
+}
+
+fn World.life_list_lines(self, life_list: [Bird]) -> List<Text> {
+  width = life_list.map(bird => @shown(bird).char_count()).max() else 0
+  ["", "Life list ({life_list.size})"] + Bird.all.filter(bird => life_list.has(bird)).map(bird => {
+    first = @sightings.filter(seen => @settled(seen) == bird).min_by(seen => seen.year)
+      else panic("a bird on the list was seen")
+    copy "  {@shown(bird).pad_end(width)}  {first.year}-07-01  {first.place()}".trim_end()
+  })
+}
+
+fn Seen.place(self) -> Text { copy @typing.spell(@area?.path else "").trim() }
 
 fn Row.line(self) -> Text {
   kind = if @is_split { "split" } else if @many.size == 1 { "rename" } else { "lump" }
@@ -227,7 +376,7 @@ fn World.run(self) -> (Text, report.Report) {
   (checklists.write(recorded.layout, migrated), report.write(migrated))
 }
 
-test "the checklists and the counts match the model" (
+test "the checklists and the report match the model" (
   drawn: [Row; 8],
   homes: [Home; 9],
   sightings: List<Seen>,
@@ -244,14 +393,12 @@ test "the checklists and the counts match the model" (
     original = copy cells[1]
     if status != "unchanged" { cells[1] = candidates.join(" / ") }
     listed = if status == "ambiguous" { candidates.join("; ") } else { "" }
-    reason = rows[at + 1].last() else panic("a row has cells")
+    reason = world.reasons(seen).join(" ")
     expect rows[at + 1] == cells + [original, status, listed, reason]
     expect world.candidates(seen) == [seen.bird] or not reason.is_empty()
   }
 
-  before = Set.of(sightings.map(seen => seen.bird).filter(bird => bird is not :gull))
-  after = Set.of(sightings.filter_map(seen => world.settled(seen)))
-  changes = "{after.difference(before).size} gained, {before.difference(after).size} lost"
-  expect written.summary.lines()[0]
-    == "Life list: {before.size} species as recorded, {after.size} now ({changes})."
+  lines = world.report_lines()
+  expect written.text == "{lines.join("\n")}\n"
+  expect written.summary == "{lines[..2].join("\n")}\n"
 }
