@@ -1,0 +1,97 @@
+// Checks the ranges that splits are given against the truth, and not against the program's rules.
+// Populations stay put while revisions rename them, and the program sees only the tables.
+import ./helpers { daughter, lump, place, split }
+import ./ranges { Ranges }
+import ./revisions { Revision }
+import ./splits { Area }
+
+type Name = a | b | c | d | e | f
+type Site = north | south | east | west
+data Population { site: Site, name: Name }
+
+// A split moves each of its parent's populations to one name or the other.
+type Step =
+  | split(parent: Name, first: Name, second: Name, goes_first: [Bool; 8])
+  | lump(first: Name, second: Name, to: Name)
+
+// `eras[n]` has the populations before revision n, and its last item has them as they are today.
+type History { eras: List<List<Population>>, revisions: List<Revision> = [] }
+
+fn sites_of(era: [Population], name: Str) -> List<Site> {
+  era.filter(each => each.name.name == name).map(each => each.site)
+}
+
+// Skips a step that's impossible, and the two kinds that the tables can't reveal (see NOTES.md):
+// joining a species that no revision has mentioned, and a split that reuses a lumped name.
+fn History.take_step(edit self, step: Step) {
+  now = copy @eras[@revisions.size]
+  var next = copy now
+  revision = match step {
+    :split(parent, first, second, goes_first) => {
+      var given = Set<Name>()
+      for at, each in now {
+        if each.name != parent { continue }
+        next[at].name = if goes_first[at] { first } else { second }
+        given.add(next[at].name)
+      }
+
+      if given.size < 2 { return }
+      split("2000-01-01", parent.name, [daughter(first.name), daughter(second.name)])
+    }
+    :lump(first, second, to) => {
+      if [first, second].any(name => sites_of(now, name.name).is_empty()) { return }
+      for edit each in next {
+        if each.name == first or each.name == second { each.name = to }
+      }
+
+      lump("2000-01-01", Set.of([first.name, second.name]).map(name => copy name), to.name)
+    }
+  }
+
+  for name in revision.products().filter(product => not revision.revises(product)) {
+    latest = @revisions.last_where(each => each.revises(name) or each.makes(name))
+    joins_unlisted = latest is none and not sites_of(now, name).is_empty()
+    revives_lumped = step is :split(..)
+      and latest is some(earlier)
+      and earlier.retires(name)
+      and earlier.change is :lump(_)
+    if joins_unlisted or revives_lumped { return }
+  }
+
+  @revisions.push(revision)
+  @eras.push(next)
+}
+
+// Gives each name the range that it had when it was last in use.
+fn History.range_table(self, left_out: Name?) -> Ranges {
+  var table = Ranges()
+  for era in @eras {
+    for name in Name.all.filter(each => each != left_out) {
+      areas = sites_of(era, name.name).map(site => Area { region: place(site.name) })
+      if not areas.is_empty() { table[name.name] = Set.of(areas) }
+    }
+  }
+
+  table
+}
+
+test "a split picks a species only where it alone lived at the time" (
+  sites: [Site; 8],
+  steps: [Step; 24],
+  left_out: Name?,
+) {
+  // Few names are in use at first, so that there's a lot to split and names to split it into.
+  first =
+    List.filled_by(8, at => Population { site: sites[at], name: if at < 5 { :a } else { :b } })
+  var history = History { eras: [first] }
+  for step in steps { history.take_step(step) }
+
+  for at, revision in ranges.attach(history.revisions, history.range_table(left_out)) {
+    :split(found) = revision.change else continue
+    for site in Site.all {
+      :only(chosen) = found.decide(place(site.name)) else continue
+      expect revision.products().filter(name => sites_of(history.eras[at + 1], name).has(site))
+        == [chosen]
+    }
+  }
+}
