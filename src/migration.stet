@@ -1,7 +1,7 @@
 // Takes sightings through the revisions, in order.
 import time { Date }
 import ./places { Place }
-import ./revisions { Revision, may_become }
+import ./revisions { Revision, is_in_order, may_become }
 import ./splits { Species }
 
 // `species` is the name that the birder wrote, in the sense that it had on `named_on`.
@@ -64,6 +64,25 @@ fn first_to_apply(revisions: [Frozen<Revision>], species: Species, named_on: Dat
   claim result <= revisions.size
   claim if revisions.get(result) is some(first) and first.date < named_on { first.retires(species) }
 
+  // A name that's in use when it's written is revised from then on, and one that's retired by then
+  // is revised from its retirement.
+  claim every at in result + 1..revisions.size {
+    if is_in_order(revisions.map(revision => revision.date)) and revisions[at].date < named_on {
+      revisions[result].retires(species)
+        and not revisions[at].revises(species)
+        and not revisions[at].makes(species)
+    }
+  }
+
+  claim every at in 0..result {
+    if revisions[at].retires(species) {
+      any later in at + 1..revisions.size {
+        revisions[later].date < named_on
+          and (revisions[later].revises(species) or revisions[later].makes(species))
+      }
+    }
+  }
+
   // The harm: a sighting never misses a revision that came after it.
   claim every at in 0..result { revisions[at].date < named_on }
 
@@ -89,8 +108,8 @@ fn outcome_for(revisions: [Frozen<Revision>], sighting: Sighting) -> Outcome {
   follow(revisions[first..], sighting.species, sighting.location)
 }
 
-// The revisions have to be in order of date.
 pub fn migrate(revisions: [Frozen<Revision>], sightings: [Sighting]) -> List<Migrated> {
+  proved require is_in_order(revisions.map(revision => revision.date))
   claim result.size == sightings.size
   claim every at, migrated in result {
     migrated.sighting == sightings[at] and migrated.outcome == outcome_for(revisions, sightings[at])

@@ -1,7 +1,7 @@
 // Reads the table of ranges, and gives each split the ranges of its species.
 import ./names { Spellings }
 import ./places
-import ./revisions { Revision }
+import ./revisions { Revision, is_in_order }
 import ./sheet
 import ./splits { Area, Species }
 
@@ -24,9 +24,23 @@ pub fn read(text: Str, edit spellings: Spellings) -> Ranges {
   ranges
 }
 
+spec fn is_same_but_for_ranges(first: Revision, second: Revision) -> Bool {
+  first.date == second.date and match (first.change, second.change) {
+    (:split(one), :split(other)) => one.parent == other.parent
+      and one.is_by_location == other.is_by_location
+      and one.daughters.size == other.daughters.size
+      and every at, daughter in one.daughters { daughter.species == other.daughters[at].species }
+    else => first.change == second.change
+  }
+}
+
 // The table gives each name's latest range, but a split needs the range that the name had at the
 // time. So this goes back through the revisions, and undoes each one's effect on the ranges.
 pub fn attach(take revisions: List<Revision>, take ranges: Ranges) -> List<Frozen<Revision>> {
+  proved require is_in_order(revisions.map(revision => revision.date))
+  claim result.size == (old revisions).size
+  claim every at, revision in result { is_same_but_for_ranges(revision, (old revisions)[at]) }
+
   sources = sources_of_each(revisions)
   var made_later = Set<Species>()
   for at in reverse 0..revisions.size {

@@ -1,6 +1,6 @@
 // Reads the table of revisions.
 import ./names { Spellings }
-import ./revisions { Change, Lump, Revision }
+import ./revisions { Change, Lump, Revision, is_in_order }
 import ./sheet { Mistake, Rejected, Row }
 import ./splits { Daughter, Daughters, Species, Split }
 
@@ -9,6 +9,8 @@ type Entry { line: Size, revision: Revision }
 
 // Returns the revisions in order of date. Those of one date keep the table's order.
 pub fn read(text: Str, edit spellings: Spellings) -> List<Revision> {
+  claim if succeeds { is_in_order(result.map(revision => revision.date)) }
+
   var table = sheet.open(text, ["date", "change", "from", "to", "by_location"])
   var entries = table.read_rows(row => {
     revision = Revision { date: row.date("date"), change: read_change(row, edit spellings) }

@@ -9,6 +9,12 @@ pub data Revision { date: Date, change: Change }
 pub type Change = split(Split) | lump(Lump)
 pub data Lump { parents: List<Species>, species: Species }
 
+pub spec fn is_in_order(dates: [Date]) -> Bool {
+  every later in 0..dates.size {
+    every earlier in 0..later { dates[earlier] <= dates[later] }
+  }
+}
+
 pub fn Revision.parents(self) -> List<Species> {
   match @change {
     :split(split) => [split.parent]
