@@ -37,6 +37,21 @@ pub spec fn could_be(
   }
 }
 
+// The revisions that revise a species which the sighting could be by then, in order.
+pub spec fn touching(
+  revisions: [Frozen<Revision>],
+  location: Place?,
+  original: Species,
+) -> [Frozen<Revision>] {
+  last = revisions.last() else return []
+  earlier = revisions[..revisions.size - 1]
+  is_touched = any species: Species {
+    could_be(earlier, location, original, species) and last.revises(species)
+  }
+
+  touching(earlier, location, original) + if is_touched { [last] } else { [] }
+}
+
 pub fn follow(revisions: [Frozen<Revision>], original: Species, location: Place?) -> Outcome {
   claim every species: Species {
     result.candidates.has(species) == could_be(revisions, location, original, species)
@@ -44,7 +59,13 @@ pub fn follow(revisions: [Frozen<Revision>], original: Species, location: Place?
 
   claim every at in 1..result.candidates.size { result.candidates[at - 1] < result.candidates[at] }
 
-  // The harm: a sighting never changes without a reason.
+  claim result.applied == touching(revisions, location, original)
+
+  // The harm: a sighting never changes without a reason, and its reasons alone lead to its species.
+  claim every species: Species {
+    result.candidates.has(species) == could_be(result.applied, location, original, species)
+  }
+
   claim if result.applied.is_empty() { result.candidates == [original] }
 
   var candidates: List<Species> = [original], applied = List<Frozen<Revision>>()
@@ -102,6 +123,7 @@ fn outcome_for(revisions: [Frozen<Revision>], sighting: Sighting) -> Outcome {
   }
 
   claim result.candidates.all_distinct(candidate => candidate)
+  claim result.applied == touching(applicable, sighting.location, sighting.species)
   claim if result.applied.is_empty() { result.candidates == [sighting.species] }
 
   first = first_to_apply(revisions, sighting.species, sighting.named_on)
