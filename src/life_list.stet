@@ -12,6 +12,12 @@ pub fn settled_species(migrated: Migrated) -> read Species? {
 pub type Status = unchanged | changed | ambiguous
 
 pub fn status(migrated: Migrated) -> Status {
+  spec candidates = migrated.outcome.candidates
+  claim (result is :ambiguous) == (candidates.size > 1 or not is_one_species(candidates[0]))
+  claim if result is not :ambiguous {
+    (result is :unchanged) == (candidates == [migrated.sighting.species])
+  }
+
   species = settled_species(migrated) else return :ambiguous
   if species == migrated.sighting.species { :unchanged } else { :changed }
 }
@@ -47,6 +53,8 @@ pub fn LifeLists.gained(self) -> List<Species> {
     result.has(species) == (@after.has(species) and not @before.has(species))
   }
 
+  claim result.all_distinct(species => species)
+
   @after.difference(@before).keys().sorted()
 }
 
@@ -54,6 +62,8 @@ pub fn LifeLists.lost(self) -> List<Species> {
   claim every species: Species {
     result.has(species) == (@before.has(species) and not @after.has(species))
   }
+
+  claim result.all_distinct(species => species)
 
   @before.difference(@after).keys().sorted()
 }

@@ -36,6 +36,9 @@ fn Index.of(sightings: [Migrated]) -> Index {
 }
 
 pub fn write(sightings: [Migrated]) -> Report {
+  claim result.summary == summarize(sightings, LifeLists.of(sightings))
+  claim result.text.starts_with(result.summary)
+
   lists = LifeLists.of(sightings)
   index = Index.of(sightings)
   summary = summarize(sightings, lists)
@@ -52,6 +55,21 @@ pub fn write(sightings: [Migrated]) -> Report {
 }
 
 fn summarize(sightings: [Migrated], lists: LifeLists) -> Text {
+  spec had = lists.before.size
+  spec have = lists.after.size
+  spec gained = lists.gained().size
+  spec lost = lists.lost().size
+  spec unchanged = sightings.count(each => life_list.status(each) is :unchanged)
+  spec changed = sightings.count(each => life_list.status(each) is :changed)
+  spec ambiguous = sightings.count(each => life_list.status(each) is :ambiguous)
+  claim result
+    == "Life list: {had} species as recorded, {have} now ({gained} gained, {lost} lost).\n"
+      + "{count_of(sightings.size)}: {unchanged} unchanged, {changed} changed, {ambiguous} ambiguous.\n"
+
+  // The harm: the numbers never leave a species or a sighting unaccounted for.
+  claim had + gained - lost == have
+  claim unchanged + changed + ambiguous == sightings.size
+
   statuses = life_list.Status.all.map(status => {
     "{sightings.count(each => life_list.status(each) == status)} {status.name}"
   })
