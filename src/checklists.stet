@@ -45,11 +45,34 @@ fn read_sighting(row: Row, edit spellings: Spellings) -> Sighting {
 }
 
 pub fn write(layout: Layout, sightings: [Migrated]) -> Text {
-  claim csv.Writer.write_row.calls.size == sightings.size + 1
+  // Read as CSV, the text is the header, and then one row for each sighting, in order.
+  spec found = csv.table_of(csv.without_bom(result, true), ',')
+  claim found.size == sightings.size + 1
+  claim found[0] == layout.header + added_columns
+  claim every at, migrated in sightings {
+    found[at + 1] == updated_row(migrated, layout.species_column)
+  }
+
+  var table = updated_rows(sightings, layout.species_column)
+  table.insert(0, layout.header + added_columns)
+  csv_text(table)
+}
+
+fn csv_text(table: [List<Text>]) -> Text {
+  proved require every row in table { row.size > 0 }
+  claim csv.has_same_cells(table, csv.table_of(csv.without_bom(result, true), ','))
 
   var writer = csv.Writer.for_programs(',', line_ending: :lf)
-  writer.write_row(layout.header + added_columns)
-  for row in updated_rows(sightings, layout.species_column) { writer.write_row(row) }
+  for at, row in table {
+    invariant csv.is_written_table(writer.pending_text(), table[..at], ',', false)
+    invariant not writer.escapes_formulas() and writer.separator_byte() == ','
+
+    spec before = writer.pending_text()
+    writer.write_row(row)
+    proof csv.written_table_grows(writer.pending_text(), before, table, at, writer)
+  }
+
+  proof csv.written_table_reads_back(writer.pending_text(), table, ',', false)
   writer.take_text()
 }
 
@@ -66,6 +89,20 @@ fn updated_row(migrated: Migrated, species_column: Size) -> List<Text> {
   claim result.size == written.size + 4
   claim every at in 0..written.size { at == species_column or result[at] == written[at] }
   claim result[written.size] == written[species_column]
+
+  // A settled sighting shows its one species, and an ambiguous one all that it could be.
+  spec could_be = migrated.outcome.candidates
+  spec shown = (result[species_column], result[written.size + 1], result[written.size + 2])
+  claim match life_list.status(migrated) {
+    :unchanged => shown == (written[species_column], "unchanged", "")
+    :changed => shown == (could_be[0], "changed", "")
+    :ambiguous => shown == (could_be.join(" / "), "ambiguous", could_be.join("; "))
+  }
+
+  claim result[written.size + 3] == reasons.explain(migrated).join(" ")
+
+  // The harm: a changed sighting never lacks a reason in writing.
+  claim if not migrated.outcome.applied.is_empty() { result[written.size + 3] != "" }
 
   candidates = migrated.outcome.candidates
   status = life_list.status(migrated)

@@ -7,11 +7,16 @@ import ./splits { Species, Verdict }
 // Returns a sentence for each revision that touched the sighting, in order.
 pub fn explain(migrated: Migrated) -> List<Text> {
   claim result.size == migrated.outcome.applied.size
+  claim every at, revision in migrated.outcome.applied {
+    result[at] == sentence(revision, migrated.sighting.location)
+  }
 
   migrated.outcome.applied.map(revision => sentence(revision, migrated.sighting.location))
 }
 
 fn sentence(revision: Revision, location: Place?) -> Text {
+  claim result.starts_with("{revision.date}: ")
+
   products = join(revision.products(), "and")
   event = match revision.change {
     :split(split) => "{split.parent} was split into {products}; {finding(split.decide(location))}"
