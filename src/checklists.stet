@@ -13,7 +13,24 @@ pub data Layout { header: List<Text>, species_column: Size }
 
 pub data Checklists { layout: Layout, sightings: List<Sighting> }
 
+spec fn cells_of(sightings: [Sighting]) -> [List<Text>] {
+  sightings.map(sighting => sighting.source.cells)
+}
+
 pub fn read(text: Str, edit spellings: Spellings) -> Checklists {
+  // Each row below the header that isn't blank becomes one sighting, in order.
+  spec rows = sheet.rows_of(text)
+  claim if succeeds {
+    rows.size > 0
+      and result.layout.header == rows[0]
+      and cells_of(result.sightings) == sheet.without_blanks(rows[1..])
+  }
+
+  claim if succeeds {
+    result.layout.header.get(result.layout.species_column) is some(heading)
+      and names.key(heading) == "species"
+  }
+
   var table = sheet.open(text, ["date", "species", "location"])
   if table.find("original_species") is not none {
     // Its names would be revised a second time, and its candidates taken for one species.
@@ -25,11 +42,24 @@ pub fn read(text: Str, edit spellings: Spellings) -> Checklists {
   }
 
   species_column = table.find("species") else panic("that column is required")
-  sightings = table.read_rows(row => read_sighting(row, edit spellings))
+  var sightings = List<Sighting>()
+  while table.next_row() {
+    invariant if table.mistakes.is_empty() {
+      cells_of(sightings) + table.rows_left() == sheet.without_blanks(rows[1..])
+    }
+
+    sightings.push(read_sighting(table.row(), edit spellings)) catch mistake { table.note(mistake) }
+  }
+
+  table.finish()
   Checklists { layout: Layout { header: table.header, species_column }, sightings }
 }
 
 fn read_sighting(row: Row, edit spellings: Spellings) -> Sighting {
+  claim if succeeds {
+    result.source.cells == row.cells and result.source.line == row.line
+  }
+
   date = row.date("date")
   Sighting {
     species: spellings.species(row.required("species")),
@@ -46,7 +76,7 @@ fn read_sighting(row: Row, edit spellings: Spellings) -> Sighting {
 
 pub fn write(layout: Layout, sightings: [Migrated]) -> Text {
   // Read as CSV, the text is the header, and then one row for each sighting, in order.
-  spec found = csv.table_of(csv.without_bom(result, true), ',')
+  spec found = sheet.rows_of(result)
   claim found.size == sightings.size + 1
   claim found[0] == layout.header + added_columns
   claim every at, migrated in sightings {
@@ -60,7 +90,7 @@ pub fn write(layout: Layout, sightings: [Migrated]) -> Text {
 
 fn csv_text(table: [List<Text>]) -> Text {
   proved require every row in table { row.size > 0 }
-  claim csv.has_same_cells(table, csv.table_of(csv.without_bom(result, true), ','))
+  claim csv.has_same_cells(table, sheet.rows_of(result))
 
   var writer = csv.Writer.for_programs(',', line_ending: :lf)
   for at, row in table {

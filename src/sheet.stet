@@ -17,12 +17,47 @@ pub type Sheet {
   pub readonly header_line: Size,
   columns: Map<Text, Size>,
   reader: csv.Reader,
+  pub readonly mistakes: List<Mistake> = [],
 }
+  claim @reader.separator_byte() == ',' and not @reader.is_exact()
+  claim every name, at in @columns { at < @header.size and names.key(@header[at]) == name }
 
 pub type Row { pub readonly line: Size, pub readonly cells: [Text], columns: read Map<Text, Size> }
 
+// A row's cells, as the csv library's proofs give them.
+pub type Cells = List<List<u8>>
+
+// Every row of a CSV file, including its header.
+pub spec fn rows_of(text: Str) -> List<Cells> { csv.table_of(csv.without_bom(text, true), ',') }
+
+pub spec fn without_blanks(rows: [Cells]) -> [Cells] { rows.filter(row => not is_blank(row)) }
+
+// No real cell is over the size limit, but `trim` can't be given one that is.
+spec fn is_blank(row: Cells) -> Bool {
+  opaque
+  every cell in row {
+    cell.size <= Size.max_items() and cell.utf8() is some(text) and unicode.trim(text).is_empty()
+  }
+}
+
+fn has_only_spaces(cells: [Text]) -> Bool {
+  claim result == is_blank(cells)
+
+  cells.all(cell => unicode.trim(cell).is_empty())
+}
+
+pub spec fn Sheet.rows_left(self) -> [Cells] {
+  without_blanks(csv.table_of(@reader.remaining(), ','))
+}
+
 // Reads the header, which has to name the required columns.
 pub fn open(text: Str, required: [Str]) -> Sheet {
+  claim if succeeds {
+    rows_of(text).size > 0
+      and result.header == rows_of(text)[0]
+      and result.rows_left() == without_blanks(rows_of(text)[1..])
+  }
+
   var reader = csv.reader(text, ',')
   has_header = reader.next() catch e { fail reject(e.line, "{e.kind.message()}") }
   if not has_header { fail reject(1, "expected the header {required.join(",")}") }
@@ -46,29 +81,65 @@ pub fn open(text: Str, required: [Str]) -> Sheet {
 // Returns the column's position.
 pub fn Sheet.find(self, column: Str) -> Size? { @columns.get(column) }
 
-// Parses every row that isn't wholly blank.
-pub fn Sheet.read_rows<T: Owned>(edit self, parse: fn(Row) -> T fails Mistake) -> List<T> {
-  var items = List<T>(), mistakes = List<Mistake>()
-  loop {
-    has_row = @reader.next() catch e {
-      // After a bad quote there's no telling where the next row starts.
-      mistakes.push(Mistake { line: e.line, message: "{e.kind.message()}" })
-      break
-    }
-
-    if not has_row { break }
-
-    row = Row { line: @reader.line, cells: @reader.row, columns: @columns }
-    if row.cells.all(cell => unicode.trim(cell).is_empty()) { continue }
-    if row.cells.size != @header.size {
-      mistakes.push(row.mistake("expected {@header.size} cells, but found {row.cells.size}"))
-      continue
-    }
-
-    items.push(parse(row)) catch mistake { mistakes.push(mistake) }
+// Moves to the next row that isn't wholly blank, and returns false if there's none. A row that's
+// malformed is noted as a mistake and passed over.
+pub fn Sheet.next_row(edit self) -> Bool {
+  claim @header == old @header
+  claim if result { @row().cells.size == @header.size }
+  claim if @mistakes.is_empty() {
+    (old @mistakes).is_empty()
+      and (old self).rows_left() == if result { [@row().cells] + @rows_left() } else { [] }
   }
 
-  if not mistakes.is_empty() { fail Rejected { mistakes } }
+  loop {
+    invariant if @mistakes.is_empty() {
+      (old @mistakes).is_empty() and @rows_left() == (old self).rows_left()
+    }
+
+    spec unread = @reader.remaining()
+    has_row = @reader.next() catch e {
+      // After a bad quote there's no telling where the next row starts.
+      @mistakes.push(Mistake { line: e.line, message: "{e.kind.message()}" })
+      return false
+    }
+
+    if not has_row { return false }
+
+    cells = @reader.row
+    prove csv.table_of(unread, ',') == [cells] + csv.table_of(@reader.remaining(), ',')
+    prove without_blanks(csv.table_of(unread, ','))
+      == (if is_blank(cells) { [] } else { [cells] }) + @rows_left()
+    if has_only_spaces(cells) { continue }
+    if cells.size == @header.size { return true }
+    @note(@row().mistake("expected {@header.size} cells, but found {cells.size}"))
+  }
+}
+
+pub fn Sheet.row(self) -> Row {
+  Row { line: @reader.line, cells: @reader.row, columns: @columns }
+}
+
+pub fn Sheet.note(edit self, take mistake: Mistake) { @mistakes.push(mistake) }
+
+// Fails with every mistake that was noted, if there's any.
+pub fn Sheet.finish(self) {
+  if not @mistakes.is_empty() { fail Rejected { mistakes: @mistakes } }
+}
+
+// Parses every row that isn't wholly blank.
+pub fn Sheet.read_rows<T: Owned>(edit self, parse: fn(Row) -> T fails Mistake) -> List<T> {
+  claim if succeeds { result.size == (old self).rows_left().size }
+
+  var items = List<T>()
+  while @next_row() {
+    invariant if @mistakes.is_empty() {
+      items.size + @rows_left().size == (old self).rows_left().size
+    }
+
+    items.push(parse(@row())) catch mistake { @note(mistake) }
+  }
+
+  @finish()
   items
 }
 
