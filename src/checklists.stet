@@ -17,13 +17,16 @@ spec fn cells_of(sightings: [Sighting]) -> [List<Text>] {
   sightings.map(sighting => sighting.source.cells)
 }
 
+// Whether each row below the header that isn't blank is one of the sightings, in order.
+pub spec fn are_rows_of(sightings: [Sighting], text: Str) -> Bool {
+  rows = sheet.rows_of(text)
+  rows.size > 0 and cells_of(sightings) == sheet.without_blanks(rows[1..])
+}
+
 pub fn read(text: Str, edit spellings: Spellings) -> Checklists {
-  // Each row below the header that isn't blank becomes one sighting, in order.
   spec rows = sheet.rows_of(text)
   claim if succeeds {
-    rows.size > 0
-      and result.layout.header == rows[0]
-      and cells_of(result.sightings) == sheet.without_blanks(rows[1..])
+    are_rows_of(result.sightings, text) and result.layout.header == rows[0]
   }
 
   claim if succeeds {
@@ -74,6 +77,23 @@ fn read_sighting(row: Row, edit spellings: Spellings) -> Sighting {
   }
 }
 
+// Whether `updated` has the rows of `original` that aren't blank, once each and in order. A row may
+// differ in one column, and its first added cell has what was there.
+pub spec fn keeps_every_row(updated: Str, original: Str, column: Size) -> Bool {
+  opaque
+  (before, after) = (sheet.rows_of(original), sheet.rows_of(updated))
+  if before.is_empty() { return false }
+  kept = sheet.without_blanks(before[1..])
+  after.size == kept.size + 1 and every at, row in kept { keeps_row(after[at + 1], row, column) }
+}
+
+spec fn keeps_row(updated: sheet.Cells, original: sheet.Cells, column: Size) -> Bool {
+  updated.size == original.size + 4
+    and column < original.size
+    and updated[original.size] == original[column]
+    and every at in 0..original.size { at == column or updated[at] == original[at] }
+}
+
 pub fn write(layout: Layout, sightings: [Migrated]) -> Text {
   // Read as CSV, the text is the header, and then one row for each sighting, in order.
   spec found = sheet.rows_of(result)
@@ -81,6 +101,12 @@ pub fn write(layout: Layout, sightings: [Migrated]) -> Text {
   claim found[0] == layout.header + added_columns
   claim every at, migrated in sightings {
     found[at + 1] == updated_row(migrated, layout.species_column)
+  }
+
+  claim every original: Text {
+    if are_rows_of(sightings.map(migrated => migrated.sighting), original) {
+      keeps_every_row(result, original, layout.species_column)
+    }
   }
 
   var table = updated_rows(sightings, layout.species_column)

@@ -50,6 +50,36 @@ fn load<T: Owned>(file: cli.File, parse: fn(Str) -> T fails Rejected) -> T {
 }
 
 fn prepare(options: Options) -> Results {
+  // Both files come from one migration, of all the sightings by all the revisions.
+  claim if succeeds {
+    any revision_table.read(_, _) returned listed {
+      any ranges.read(_, _) returned regions {
+        any checklists.read(_, _) returned recorded {
+          migrated = migration.migrate(ranges.attach(listed, regions), recorded.sightings)
+          result.files.size == 2
+            and result.files[0].name == "checklists.csv"
+            and result.files[0].contents == checklists.write(recorded.layout, migrated)
+            and result.files[1].name == "report.txt"
+            and result.files[1].contents == report.write(migrated).text
+            and result.summary == report.write(migrated).summary
+        }
+      }
+    }
+  }
+
+  // The harm: from my file to the checklists, no sighting is dropped, duplicated or loses its name.
+  claim if succeeds {
+    any io.read_text(path, _) returned original {
+      path == options.sightings.path() and any checklists.read(_, _) returned recorded {
+        checklists.keeps_every_row(
+          result.files[0].contents,
+          original,
+          recorded.layout.species_column,
+        )
+      }
+    }
+  }
+
   // The tables come first, so that their spellings are the ones that are shown.
   var spellings = Spellings.new()
   listed = load(options.revisions, text => revision_table.read(text, edit spellings))
@@ -57,6 +87,7 @@ fn prepare(options: Options) -> Results {
   recorded = load(options.sightings, text => checklists.read(text, edit spellings))
 
   migrated = migration.migrate(ranges.attach(listed, regions), recorded.sightings)
+  prove migrated.map(each => each.sighting) == recorded.sightings
   written = report.write(migrated)
   Results {
     summary: written.summary,
@@ -103,7 +134,13 @@ fn save(out: Path, files: [OutputFile]) {
 }
 
 fn run(options: Options) {
-  claim before save(_, _) { prepare returned _ and check_out_is_replaceable returned _ }
+  claim before save(out, saved) {
+    out == options.out.path()
+      and (any prepare(given) returned results { given == options and saved == results.files })
+      and check_out_is_replaceable(options, saved) returned _
+  }
+
+  claim if succeeds { save returned _ }
   claim never uses files except [files.read, save]
 
   Results { summary, files } = prepare(options)
