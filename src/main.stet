@@ -156,6 +156,8 @@ fn run(options: Options) {
 }
 
 fn main() -> u8 {
+  claim never uses files except [files.read, run]
+
   options = cli.read<Options>("lifelist") catch e { return cli.report(e) }
   run(options) catch failure {
     for line in failure.lines {

@@ -1,9 +1,9 @@
 // Reads the table of ranges, and gives each split the ranges of its species.
 import ./names { Spellings }
-import ./places
+import ./places { Place, meet }
 import ./revisions { Revision, is_in_order }
 import ./sheet
-import ./splits { Area, Species }
+import ./splits { Area, Species, may_occur, occurs }
 
 // A species that isn't here has an unknown range.
 pub type Ranges = Map<Species, Set<Area>>
@@ -108,6 +108,24 @@ fn undo_lump(lumped: Species, members: [Species], made_later: Set<Species>, edit
 // Returns the range of one species in a lump, given the whole lump's and that of the others in it.
 // If theirs is unknown, they could be anywhere.
 fn share(whole: [Area], others: [Area]?) -> List<Area> {
+  claim every location: Place { may_occur(result, location) == may_occur(whole, location) }
+  claim every location: Place {
+    if others is some(known) and occurs(whole, location) and not may_occur(known, location) {
+      occurs(result, location)
+    }
+  }
+
+  // The harm: a region of the lump is no evidence where one of the others might account for it.
+  claim every location: Place {
+    if occurs(result, location) {
+      others is some(known) and any area in whole {
+        occurs([area], location) and not any other in known {
+          meet(other.region, area.region) and meet(other.region, location)
+        }
+      }
+    }
+  }
+
   whole.map(area => {
     known = others else return Area { region: area.region, shared: [area.region] }
     nearby = known.filter(other => places.overlap(other.region, area.region))

@@ -10,6 +10,9 @@ type Entry { line: Size, revision: Revision }
 // Returns the revisions in order of date. Those of one date keep the table's order.
 pub fn read(text: Str, edit spellings: Spellings) -> List<Revision> {
   claim if succeeds { is_in_order(result.map(revision => revision.date)) }
+  claim if succeeds {
+    result.size == sheet.without_blanks(sheet.rows_of(text)[1..]).size
+  }
 
   var table = sheet.open(text, ["date", "change", "from", "to", "by_location"])
   var entries = table.read_rows(row => {
