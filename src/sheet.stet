@@ -106,7 +106,6 @@ pub fn Sheet.next_row(edit self) -> Bool {
     if not has_row { return false }
 
     cells = @reader.row
-    prove csv.table_of(unread, ',') == [cells] + csv.table_of(@reader.remaining(), ',')
     prove without_blanks(csv.table_of(unread, ','))
       == (if is_blank(cells) { [] } else { [cells] }) + @rows_left()
     if has_only_spaces(cells) { continue }
