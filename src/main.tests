@@ -85,6 +85,18 @@ test "mistakes are listed, and nothing is written" with scenarios {
   })
 }
 
+test "a mistake in any of the files leaves the earlier results alone" with scenarios {
+  name = each("revisions.csv", "ranges.csv", "seen.csv")
+  with_tool(() => {
+    expect run_command("{tables} --sightings other.csv --out out").exit_code == 0
+    earlier = (read_file("out/checklists.csv"), read_file("out/report.txt"))
+    write_file(name, "\"date,species\n")
+    expect run_command(command)
+      == CommandResult { exit_code: 1, stderr: "lifelist: {name}: line 1: a quote isn't closed\n" }
+    expect (read_file("out/checklists.csv"), read_file("out/report.txt")) == earlier
+  })
+}
+
 test "a missing file or option is refused" with scenarios {
   with_tool(() => {
     expect run_command("{tables} --sightings none.csv --out out")

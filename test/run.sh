@@ -28,6 +28,15 @@ cp -R results first
 expect_exit 0 --sightings sightings.csv --out results/
 diff -r first results
 
+# An empty folder will do, but a link to one won't.
+mkdir empty
+ln -s empty link
+expect_exit 3 --sightings sightings.csv --out link
+[ -L link ]
+[ -z "$(ls -A empty)" ]
+expect_exit 0 --sightings sightings.csv --out empty
+diff -r first empty
+
 # An input that's reached through a link is still safe.
 cp sightings.csv results/checklists.csv
 ln -s results/checklists.csv linked.csv
