@@ -5,6 +5,7 @@
 - **Which candidates does an ambiguous sighting keep?** All of the split's species, even one that doesn't occur at its location. So if two of three occur there, lumping just those two doesn't settle it.
 - **Does a sighting count if it's ambiguous, but none of its candidates is on the list?** No, though the birder surely saw one of them. So a split can lower the life count.
 - **Is a species that the range table leaves out absent everywhere?** No, its range is unknown, and so location decides nothing in its split.
+- **Can a lump's range settle an earlier split, if the lump kept a name and its other parent has no rows?** Only against that name: the other parent could account for any of the range, so a sighting inside it stays ambiguous.
 - **If a lump is split again under its parents' old names, are they the same species as before?** For ranges, yes: an earlier split uses the ranges that they have now.
 
 ## Rules that must always hold

@@ -34,6 +34,10 @@ A place is a path from wide to narrow, such as `US/Oregon/Sauvie Island`, with a
 like. A species occurs at a location if either the location or one of its regions is inside the
 other. So a sighting in plain `US` is checked against every region in the US.
 
+If a lump keeps one species' name, list the ranges of the others in it too. Where one of them
+occurs, or if its range is missing, the lump's rows can't show that the first species was there, and
+so they don't settle an earlier split in its favor.
+
 A split may keep the old name for one of its species. A Winter Wren that you saw after the 2010
 split is taken to be the new Winter Wren, and is left alone. Use `named_on` if you were still using
 an old guide, or to settle an old sighting yourself: write its species, and a date after the split.
@@ -48,24 +52,36 @@ is 1 for mistakes in a file, which are listed by line, 2 for a wrong option or a
 read, and 3 if the results couldn't be saved.
 
 ## What's proved, and what's tested
-Proved, for every input:
-- A split picks a species exactly when it's marked, the sighting has a location, every candidate has
-  a range, and just one of them occurs there. It never rules out one that occurs there.
-- A sighting's candidates are exactly the species that the revisions applied to it could lead to,
-  each listed once. No revision from its `named_on` date onward is skipped.
-- Migration returns each sighting once, in order. One row is made for each, which keeps the
-  original name and every other cell.
-- A sighting changes only if a revision is recorded as its reason.
-- The life list is exactly the species that are some sighting's only candidate. The gains and losses
-  are exactly its differences from the species as recorded.
+Proved, for every run that gets as far as saving. The proofs rely on the CSV library's own.
+- Each row of your sightings file that isn't blank is in checklists.csv once, in order, with its
+  original name and every other cell. A row is blank if its cells hold only spaces.
+- Given the ranges that a split's species had at the time, it picks one exactly when it's marked,
+  the sighting has a location, every candidate has a range, one is known to occur there and no other
+  might. It never rules out one that might occur there.
+- Every row of the revisions file that isn't blank gives a revision, and they're applied in order of
+  date. None from a sighting's `named_on` date onward is skipped. Earlier ones apply only if the
+  last of them to mention its name retired it, and then from that one on.
+- A sighting's candidates are exactly the species that those revisions could lead to, each listed
+  once. Its row's `species`, `migration` and `candidates` say so.
+- Its `reason` has a dated sentence for each revision that touched it, in order, and for no other.
+  Those revisions alone lead to its candidates, so it never changes without a reason.
+- The life list is exactly the names of one species that are some sighting's only candidate. The
+  gains and losses are exactly its differences from the species as recorded, each counted once.
+- The report's first two lines give those counts, and they add up, both for species and sightings.
+  They come from the same migration as the checklists.
 - Nothing is saved until the inputs have been read and the `--out` folder has passed its check.
 
-Only tested, by examples and in part against a slow model:
-- Reading and writing CSV, matching spellings, and telling a species from a name such as "gull sp."
-- Putting revisions in order, choosing which earlier ones apply to a name, and working out the range
-  that a species had at the time of a split.
-- The new species, status, candidates and reason as they're written in a row, and the report's text.
-- That the check protects your own files, and that a crash, a failing disk or a second run at the
-  same time leaves one whole set of results.
+Only tested, by examples and in part against a slow model of both output files:
+- That a valid file is accepted, and what its cells mean: the dates, the places, each revision's
+  species and mark, which spellings match, and telling a species from a name such as "gull sp."
+- That revisions of one date keep the table's order.
+- Working out the range that a species had at the time of a split. That's also tested against
+  made-up histories whose true ranges are known. Just one step is proved: a share of a lump's range
+  is no evidence where the others' given ranges could account for it.
+- The wording of a reason after its date, and the report below its first two lines.
+- That the check protects your own files, that the files are saved as they were prepared, and that a
+  crash, a failing disk or a second run at the same time leaves one whole set of results.
+
+Checked as it runs: indexes and sums that aren't proved safe, which would stop the program.
 
 Time grows with sightings times revisions: 500,000 and 4,000 take about 15 seconds.
