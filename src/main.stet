@@ -50,6 +50,14 @@ fn load<T: Owned>(file: cli.File, parse: fn(Str) -> T fails Rejected) -> T {
 }
 
 fn prepare(options: Options) -> Results {
+  claim before revision_table.read(given, _) {
+    any io.read_text(path, _) returned text { path == options.revisions.path() and text == given }
+  }
+
+  claim before ranges.read(given, _) {
+    any io.read_text(path, _) returned text { path == options.ranges.path() and text == given }
+  }
+
   // Both files come from one migration, of all the sightings by all the revisions.
   claim if succeeds {
     any revision_table.read(_, _) returned listed {

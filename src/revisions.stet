@@ -49,6 +49,8 @@ pub fn Revision.makes(self, species: Species) -> Bool {
 }
 
 pub fn Revision.retires(self, species: Species) -> Bool {
+  claim result == (@parents().has(species) and not @products().has(species))
+
   @revises(species) and not @makes(species)
 }
 
