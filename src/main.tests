@@ -69,6 +69,30 @@ test "a later lump's range doesn't settle an earlier split" with scenarios {
   })
 }
 
+test "another bird that's given a lumped name doesn't settle an earlier split" with scenarios {
+  with_tool(() => {
+    write_file(
+      "revisions.csv",
+      """
+        date,change,from,to,by_location
+        2000-07-01,split,Old,A;B,yes
+        2010-07-01,lump,A;C,D,
+        2020-07-01,split,Other,A;E,yes
+        """,
+    )
+
+    // C doesn't account for D in West, so the first A lived there, beside B.
+    write_file("ranges.csv", "species,region\nA,Asia\nB,West\nC,North\nD,West\nD,North\n")
+    write_file("seen.csv", "date,species,location\n1990-05-01,Old,West\n")
+    expect run_command(command).exit_code == 0
+    expect read_file("out/checklists.csv") == """
+      date,species,location,original_species,migration,candidates,reason
+      1990-05-01,B / D,West,Old,ambiguous,B; D,2000-07-01: Old was split into A and B; A and B occur here. 2010-07-01: A and C were lumped as D.
+
+      """
+  })
+}
+
 test "mistakes are listed, and nothing is written" with scenarios {
   with_tool(() => {
     write_file("seen.csv", "{seen}\u{1b}May,Wren,US\n2001-05-01,,US\n")
