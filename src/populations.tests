@@ -21,8 +21,21 @@ fn sites_of(era: [Population], name: Str) -> List<Site> {
   era.filter(each => each.name.name == name).map(each => each.site)
 }
 
+// Whether splitting `parent` into `next` gives its populations just the names that they had in an
+// earlier era, but divides them differently.
+fn History.redraws(self, parent: Name, next: [Population]) -> Bool {
+  now = @eras[@revisions.size]
+  moved = List.filled_by(now.size, at => at).filter(at => now[at].name == parent)
+  given = moved.map(at => next[at].name)
+  @eras.any(era => {
+    had = moved.map(at => era[at].name)
+    had != given and Set.of(had) == Set.of(given)
+  })
+}
+
 // Skips a step that's impossible, and the two kinds that the tables can't reveal (see NOTES.md):
-// joining a species that no revision has mentioned, and a split that reuses a lumped name.
+// joining a species that no revision has mentioned, and splitting a lump under its old names but
+// along a new line.
 fn History.take_step(edit self, step: Step) {
   now = copy @eras[@revisions.size]
   var next = copy now
@@ -51,11 +64,12 @@ fn History.take_step(edit self, step: Step) {
   for name in revision.products().filter(product => not revision.revises(product)) {
     latest = @revisions.last_where(each => each.revises(name) or each.makes(name))
     joins_unlisted = latest is none and not sites_of(now, name).is_empty()
-    revives_lumped = step is :split(..)
+    redraws_lump = step is :split(parent, ..)
       and latest is some(earlier)
       and earlier.retires(name)
       and earlier.change is :lump(_)
-    if joins_unlisted or revives_lumped { return }
+      and @redraws(parent, next)
+    if joins_unlisted or redraws_lump { return }
   }
 
   @revisions.push(revision)
