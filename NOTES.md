@@ -6,7 +6,7 @@
 - **Does a sighting count if it's ambiguous, but none of its candidates is on the list?** No, though the birder surely saw one of them. So a split can lower the life count.
 - **Is a species that the range table leaves out absent everywhere?** No, its range is unknown, and so location decides nothing in its split.
 - **Can a lump's range settle an earlier split, if the lump kept a name and its other parent has no rows?** Only against that name: the other parent could account for any of the range, so a sighting inside it stays ambiguous.
-- **If a lump is split again under its parents' old names, are they the same species as before?** For ranges, yes: an earlier split uses the ranges that they have now.
+- **If a lump is split again into exactly its parents' old names, are they the same species as before?** For ranges, yes: an earlier split uses the ranges that they have now. If the line between them has moved, that can settle a sighting wrongly. A lumped name that comes back in any other way is taken for another bird.
 
 ## Rules that must always hold
 1. None of my sightings is dropped or duplicated.
@@ -25,7 +25,7 @@
 - A later split acts on each of an ambiguous sighting's candidates separately, so location may narrow one of them while the others stay.
 - A lump forgets which parent a sighting was. If it's split again, only location can tell them apart.
 - The range table gives each name's latest range. In an earlier split, a species that was later split or renamed occurs wherever its products do, unless its name is gone for good and has rows of its own.
-- A lump's range isn't handed back to its parents. If it keeps a parent's name, or a later lump or rename takes that name, the parent is known to have occurred only where the lump does and no other parent might, and to have been absent only where the lump is. Anywhere else, an earlier split that made it stays undecided. So list the other parents' ranges too.
+- A lump's range isn't handed back to its parents. If it keeps a parent's name, or a later revision gives that name to another bird, the parent is known to have occurred only where the lump does and no other parent might, and to have been absent only where the lump is. Anywhere else, an earlier split that made it stays undecided. So list the other parents' ranges too.
 - For ranges, a revision into a name that an earlier one left in use, such as renaming C as A, is a lump with that species. A name that no earlier revision mentions is taken to be new.
 - A revision of a name that an earlier one retired is a mistake, unless the name has come back.
 - Identical rows are separate sightings. A wholly blank row isn't one.

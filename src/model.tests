@@ -113,11 +113,32 @@ fn World.members(self, at: Int) -> List<Bird> {
   })
 }
 
+// The rows before `at` that made `bird`, from the latest back through any renames.
+fn World.line_of(self, bird: Bird, at: Int) -> List<Int> {
+  latest = @rows[..at].find_last_where(row => row.targets().has(bird)) else return []
+  if not @rows[latest].is_split and @members(latest) is [renamed] {
+    return [latest] + @line_of(renamed, latest)
+  }
+
+  [latest]
+}
+
+// Whether row `at` gives a lump's members their names back, which no other bird has had since.
+fn World.restores_lump(self, at: Int) -> Bool {
+  row = @rows[at]
+  line = @line_of(row.one, at)
+  origin = line.last() else return false
+  row.is_split
+    and not @rows[origin].is_split
+    and Set.of(@members(origin)) == Set.of(row.many)
+    and row.many.all(bird => line.has(max(@line_of(bird, at).first() else 0, origin)))
+}
+
 // Whether the bird's range after row `at` is also the range that it had before.
 fn World.keeps_range(self, bird: Bird, at: Int) -> Bool {
   row = @rows[at]
   members = @members(at)
-  if not members.has(bird) { return row.is_split or row.one != bird }
+  if not members.has(bird) { return not row.targets().has(bird) or @restores_lump(at) }
   if row.targets().has(bird) { return false }
 
   is_gone = not @rows[at..].any(each => each.targets().has(bird))

@@ -44,6 +44,7 @@ pub fn attach(take revisions: List<Revision>, take ranges: Ranges) -> List<Froze
   sources = sources_of_each(revisions)
   var made_later = Set<Species>()
   for at in reverse 0..revisions.size {
+    is_restoring = restores_lump(revisions[at], revisions[..at], sources)
     edit revision = revisions[at]
     if edit revision.change is :split(split) {
       for edit daughter in split.daughters {
@@ -52,6 +53,12 @@ pub fn attach(take revisions: List<Revision>, take ranges: Ranges) -> List<Froze
     }
 
     undo(revision, sources[at], made_later, edit ranges)
+
+    // An earlier species with one of the new names was another bird, unless this brings it back.
+    for product in revision.products() {
+      if not (is_restoring or sources[at].has(product)) { _ = ranges.swap_remove(product) }
+    }
+
     made_later.extend(revision.products())
   }
 
@@ -71,6 +78,25 @@ fn sources_of_each(revisions: [Revision]) -> List<List<Species>> {
   sources
 }
 
+// Whether the revision splits a lump back into exactly the species that went into it. The lump may
+// have been renamed in between, but no other bird may have had one of their names.
+fn restores_lump(revision: Revision, earlier: [Revision], sources: [List<Species>]) -> Bool {
+  :split(split) = revision.change else return false
+  products = revision.products()
+  var lumped = copy split.parent
+  for at, each in reverse earlier {
+    if each.makes(lumped) {
+      if each.change is :split(_) { return false }
+      [renamed] = sources[at] else return Set.of(sources[at]) == Set.of(products)
+      lumped = renamed
+    } else if products.any(product => each.makes(product)) {
+      return false
+    }
+  }
+
+  false
+}
+
 fn undo(revision: Revision, sources: [Species], made_later: Set<Species>, edit ranges: Ranges) {
   if revision.change is :lump(lump) and sources.size > 1 {
     return undo_lump(lump.species, sources, made_later, edit ranges)
@@ -85,12 +111,10 @@ fn undo(revision: Revision, sources: [Species], made_later: Set<Species>, edit r
       Set.of(share(whole.keys(), if has_own_rows { ranges[parent].keys() } else { none }))
   }
 
+  if has_own_rows { return }
+
   // Before it was split or renamed, a species occurred wherever its products do.
   combined = combined_range(revision.products(), ranges)
-
-  // An earlier species with a rename's new name was another bird.
-  if revision.change is :lump(rename) { _ = ranges.swap_remove(rename.species) }
-  if has_own_rows { return }
   if combined is some(areas) { ranges[parent] = areas } else { _ = ranges.swap_remove(parent) }
 }
 

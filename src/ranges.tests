@@ -123,3 +123,36 @@ test "a lump that's split again gives its parents their own ranges" {
   expect verdict("West", "A,West\nB,East\nC,East", later) == :only("A")
   expect verdict("East", "A,West\nB,East\nC,East", later) == :only("B")
 }
+
+test "so does one that was renamed in between" {
+  later = [
+    lump("2010-01-01", ["A", "C"], "D"),
+    lump("2015-01-01", ["D"], "E"),
+    split("2020-01-01", "E", [daughter("C"), daughter("A")]),
+  ]
+  expect verdict("West", "A,West\nB,East\nC,East", later) == :only("A")
+}
+
+test "a lump that's split into other species than went into it doesn't" {
+  (parents, daughters): (List<Text>, List<Text>) =
+    each((["A", "C", "E"], ["A", "E"]), (["A", "C"], ["A", "C", "E"]))
+  later = [
+    lump("2010-01-01", parents, "D"),
+    split("2020-01-01", "D", daughters.map(species => daughter(species))),
+  ]
+  rows = "{rows_around_a}B,South\nC,North\nE,South"
+  expect verdict(each("North", "South"), rows, later) == unsure_of_a
+  expect verdict("East", rows, later) == :only("B")
+}
+
+test "a restored name's range isn't given to a bird that had the name in between" {
+  revisions = [
+    lump("2000-01-01", ["A", "C"], "D"),
+    split("2005-01-01", "Old", [daughter("A"), daughter("B")]),
+    lump("2010-01-01", ["A", "E"], "F"),
+    split("2020-01-01", "D", [daughter("A"), daughter("C")]),
+  ]
+  attached = attach(revisions, read_rows("A,Asia\nB,West\nE,North\nF,North\nF,West"))
+  :split(found) = attached[1].change else panic("that's a split")
+  expect found.decide(place("West")) == :undecided(:several_occur(["A", "B"]))
+}
