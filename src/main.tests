@@ -161,6 +161,20 @@ test "a folder of the user's own files is never replaced" with scenarios {
   })
 }
 
+test "nor is one whose files happen to have the results' names" with scenarios {
+  with_tool(() => {
+    write_file("out/checklists.csv", seen)
+    write_file("out/report.txt", "My trip to Oregon")
+    expect run_command(command) == CommandResult {
+      exit_code: 2,
+      stderr: "lifelist: out holds other files, so choose another --out\n",
+    }
+
+    expect read_file("out/checklists.csv") == seen
+    expect read_file("out/report.txt") == "My trip to Oregon"
+  })
+}
+
 test "whatever fails, the results are the old ones or the new ones" with scenarios {
   with_tool(() => {
     expect run_command("{tables} --sightings other.csv --out out").exit_code == 0
