@@ -1,6 +1,7 @@
 // These tests run the real main on a simulated machine.
 import server/scenarios {
-  CommandResult, check_all_or_nothing, check_concurrent, read_file, run_command, write_file,
+  CommandResult, check_all_or_nothing, check_concurrent, read_file, read_file_bytes, run_command,
+  write_file,
 }
 
 const tables = "--revisions revisions.csv --ranges ranges.csv"
@@ -172,6 +173,37 @@ test "nor is one whose files happen to have the results' names" with scenarios {
 
     expect read_file("out/checklists.csv") == seen
     expect read_file("out/report.txt") == "My trip to Oregon"
+  })
+}
+
+// What a birder might have put in place of one of the results.
+type Own = bytes(List<u8>) | text(Text) | sightings | life_list | the_other_result
+
+fn Own.contents(self, other_result: [u8]) -> List<u8> {
+  match self {
+    :bytes(bytes) => bytes
+    :text(text) => copy text.bytes
+    :sightings => copy seen.bytes
+    :life_list => copy "Life list: 412 species, at last!\n".bytes
+    :the_other_result => other_result
+  }
+}
+
+test "a folder is replaced exactly when a run wrote both its files" (
+  own_checklists: Own?,
+  own_report: Own?,
+) with scenarios {
+  with_tool(() => {
+    expect run_command("{tables} --sightings other.csv --out out").exit_code == 0
+    paths = ["out/checklists.csv", "out/report.txt"]
+    earlier = paths.map(path => read_file_bytes(path) else panic("the run wrote it"))
+    if own_checklists is some(own) { write_file(paths[0], own.contents(earlier[1])) }
+    if own_report is some(own) { write_file(paths[1], own.contents(earlier[0])) }
+
+    had = paths.map(path => read_file_bytes(path))
+    has_own_file = own_checklists is not none or own_report is not none
+    expect run_command(command).exit_code == if has_own_file { 2 } else { 0 }
+    expect (paths.map(path => read_file_bytes(path)) == had) == has_own_file
   })
 }
 
