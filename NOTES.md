@@ -7,6 +7,7 @@
 - **Is a species that the range table leaves out absent everywhere?** No, its range is unknown, and so location decides nothing in its split.
 - **Can a lump's range settle an earlier split, if the lump kept a name and its other parent has no rows?** Only against that name: the other parent could account for any of the range, so a sighting inside it stays ambiguous.
 - **If a lump is split again into exactly its parents' old names, are they the same species as before?** For ranges, yes: an earlier split uses the ranges that they have now. If the line between them has moved, that can settle a sighting wrongly. A lumped name that comes back in any other way is taken for another bird.
+- **Should a run refuse to replace results that I've edited by hand?** It doesn't: edits below a file's first line are lost without warning.
 
 ## Rules that must always hold
 1. None of my sightings is dropped or duplicated.
@@ -32,4 +33,4 @@
 - A sightings file that has one of the four added columns is refused, so the output can't be migrated again.
 - An ambiguous sighting's `species` is its candidates with ` / ` between them.
 - Cells are copied exactly, even one that a spreadsheet would take for a formula. The output is UTF-8, with LF and no byte-order mark.
-- `--out` can't be a link, and its parent folder has to exist. A folder that holds just checklists.csv and report.txt is taken for an earlier run's, so edits to those files are lost.
+- `--out` can't be a link, and its parent folder has to exist. A folder is taken for an earlier run's if it holds just checklists.csv and report.txt, and each has the first line that a run gives it.

@@ -47,9 +47,10 @@ an old guide, or to settle an old sighting yourself: write its species, and a da
   `original_species`, `migration` (`unchanged`, `changed` or `ambiguous`), `candidates` and `reason`.
 - **report.txt** lists the species gained, lost and left uncertain, and then your new life list.
 
-The `--out` folder is replaced whole, so it has to be new, empty or an earlier run's. The exit code
-is 1 for mistakes in a file, which are listed by line, 2 for a wrong option or a file that can't be
-read, and 3 if the results couldn't be saved.
+The `--out` folder is replaced whole, so it has to be new, empty or an earlier run's. Edits to the
+results are lost, so make corrections in your sightings file. The exit code is 1 for mistakes in a
+file, which are listed by line, 2 for a wrong option or a file that can't be read, and 3 if the
+results couldn't be saved.
 
 ## What's proved, and what's tested
 Proved, for every run that gets as far as saving. The proofs rely on the CSV library's own.

@@ -114,6 +114,13 @@ pub fn write(layout: Layout, sightings: [Migrated]) -> Text {
   csv_text(table)
 }
 
+// Whether the text has a header such as `write` gives it, which no sightings file may have.
+pub fn looks_written(text: Str) -> Bool {
+  var reader = csv.reader(text, ',')
+  has_header = reader.next() catch _ { return false }
+  has_header and reader.row.ends_with(added_columns)
+}
+
 fn csv_text(table: [List<Text>]) -> Text {
   proved require every row in table { row.size > 0 }
   claim csv.has_same_cells(table, sheet.rows_of(result))

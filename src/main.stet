@@ -123,9 +123,15 @@ fn check_out_is_replaceable(options: Options, files: [OutputFile]) {
 
   is_earlier_run = existing == files.map(file => file.name).sorted()
     and io.list(out).all(entry => entry.stat.kind is :file)
+    and has_text("{out}/checklists.csv", checklists.looks_written)
+    and has_text("{out}/report.txt", report.looks_written)
   if not is_earlier_run {
     fail Failure.of(:bad_argument, "{options.out} holds other files, so choose another --out")
   }
+}
+
+fn has_text(file: Path, is_expected: fn(Str) -> Bool) -> Bool {
+  io.read(file).utf8() is some(text) and is_expected(text)
 }
 
 // The folder is swapped in whole, so that the report always matches the checklists beside it.

@@ -422,4 +422,5 @@ test "the checklists and the report match the model" (
   lines = world.report_lines()
   expect written.text == "{lines.join("\n")}\n"
   expect written.summary == "{lines[..2].join("\n")}\n"
+  expect checklists.looks_written(text) and report.looks_written(written.text)
 }

@@ -54,6 +54,12 @@ pub fn write(sightings: [Migrated]) -> Report {
   Report { summary, text: "{summary}\n{sections.join("\n")}" }
 }
 
+// Whether the text begins as a report does.
+pub fn looks_written(text: Str) -> Bool {
+  (first_line, _) = text.cut('\n')
+  first_line.starts_with("Life list: ") and first_line.contains(" species as recorded, ")
+}
+
 fn summarize(sightings: [Migrated], lists: LifeLists) -> Text {
   spec had = lists.before.size
   spec have = lists.after.size
