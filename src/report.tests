@@ -63,6 +63,12 @@ test "a name that isn't one species is left uncertain" {
   expect text.contains("  gull sp. (not one species)\n    line 2: gull sp., 2001-01-01, w\n")
 }
 
+test "nor does it count when it's written with brackets or without spaces" {
+  name =
+    each("hawk (Buteo sp.)", "gull sp.?", "Empidonax spp", "Mallard×Gadwall", "Warbler (hybrid)")
+  expect report_on("2001-01-01,{name},w").starts_with("Life list: 0 species as recorded, 0 now")
+}
+
 test "no sightings make an empty report" {
   expect report_on("").ends_with("Gained (0)\n\nLost (0)\n\nLeft uncertain (0)\n\nLife list (0)\n")
 }
