@@ -15,3 +15,36 @@ test "any kind of space separates words" {
   expect key(name) == "gull sp."
   expect not is_one_species(name)
 }
+
+table Marker      | word: Str {
+  one_unknown     | "sp"
+  several_unknown | "spp"
+  cross           | "x"
+  times           | "×"
+  hybrid          | "hybrid"
+}
+
+// Whatever might be typed between two words.
+type Gap = Int where 0 <= it < gaps.size
+
+const gaps: List<Char> = " \u{a0}.,:?!*-–()[]\"“”'".char_list()
+
+fn gap_of(first: Gap, second: Gap?) -> Text {
+  if second is some(at) { "{gaps[first]}{gaps[at]}" } else { "{gaps[first]}" }
+}
+
+test "a marker counts wherever it's a word of its own, and never as part of a longer one" (
+  marker: Marker,
+  is_shouted: Bool,
+  before: (Gap, Gap?),
+  after: (Gap, Gap?),
+) {
+  word = if is_shouted { marker.word.upper_ascii() } else { copy marker.word }
+  (left, right) = (gap_of(before.0, before.1), gap_of(after.0, after.1))
+  expect not is_one_species("gull{left}{word}{right}large")
+  expect not is_one_species("gull{left}{word}") and not is_one_species("{word}{right}gull")
+  if marker is not :times {
+    expect is_one_species("gull{left}{word}é{right}large")
+    expect is_one_species("gull{left}e\u{301}{word}{right}large")
+  }
+}
