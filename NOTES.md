@@ -8,6 +8,7 @@
 - **Can a lump's range settle an earlier split, if the lump kept a name and its other parent has no rows?** Only against that name: the other parent could account for any of the range, so a sighting inside it stays ambiguous.
 - **If a lump is split again into exactly its parents' old names, are they the same species as before?** For ranges, yes: an earlier split uses the ranges that they have now. If the line between them has moved, that can settle a sighting wrongly. A lumped name that comes back in any other way is taken for another bird.
 - **Should a run refuse to replace results that I've edited by hand?** It doesn't: edits below a file's first line are lost without warning.
+- **Should a subspecies or a guess count?** "Dark-eyed Junco (Oregon)", "Merlin?" and "Scaup or Teal" each count as a species of their own, and miss the revisions of the plain name.
 
 ## Rules that must always hold
 1. None of my sightings is dropped or duplicated.
@@ -21,7 +22,7 @@
 ## Other rules
 - Names and places match regardless of case, extra spaces and the curl of an apostrophe. Accents count. A changed name is spelled as it first appears in the revisions.
 - A name that no revision mentions is kept and counted, so a misspelled one counts as its own species.
-- A name with `/`, `;`, or the word `sp.`, `spp.` or `x` isn't one species. It's marked ambiguous and never counts, unless a revision turns it into a species.
+- A name with `/`, `;`, `×`, or the word `sp`, `spp`, `x` or `hybrid` isn't one species, whatever punctuation is around the word. It's marked ambiguous and never counts, unless a revision turns it into a species.
 - The count "as recorded" is of the distinct species names in the sightings file. A rename is one loss and one gain, and a species is lost if all its sightings become ambiguous.
 - A later split acts on each of an ambiguous sighting's candidates separately, so location may narrow one of them while the others stay.
 - A lump forgets which parent a sighting was. If it's split again, only location can tell them apart.

@@ -18,9 +18,13 @@ pub fn Spellings.species(edit self, name: Str) -> Species {
 
 // Birders also record "gull sp.", "Greater/Lesser Scaup" and hybrids such as "Mallard x Gadwall".
 pub fn is_one_species(name: Str) -> Bool {
-  not (name.has('/') or name.has(';') or unicode.words(name).any(word => is_doubtful_word(word)))
+  if name.has('/') or name.has(';') or name.contains("×") { return false }
+
+  // Punctuation ends a word too, as in "hawk (Buteo sp.)".
+  words = unicode.split_where(name, c => c.is_space() or unicode.is_punctuation_or_symbol(c))
+  not words.any(word => is_doubtful_word(word))
 }
 
 fn is_doubtful_word(word: Str) -> Bool {
-  ["sp", "sp.", "spp.", "x", "×"].any(doubtful => word.equals_no_case_ascii(doubtful))
+  ["sp", "spp", "x", "hybrid"].any(doubtful => word.equals_no_case_ascii(doubtful))
 }
