@@ -94,6 +94,20 @@ test "another bird that's given a lumped name doesn't settle an earlier split" w
   })
 }
 
+test "a name or a place matches when its apostrophe curls the other way" with scenarios {
+  with_tool(() => {
+    write_file(
+      "revisions.csv",
+      "date,change,from,to,by_location\n2010-07-01,split,'Elepaio,Oahu Elepaio;Kauai Elepaio,yes",
+    )
+    write_file("ranges.csv", "species,region\nOahu Elepaio,O'ahu\nKauai Elepaio,Kaua'i")
+    write_file("seen.csv", "date,species,location\n2001-05-01,‘Elepaio,O‘ahu")
+    expect run_command(command).exit_code == 0
+    expect read_file("out/checklists.csv") is some(text)
+      and text.lines()[1].starts_with("2001-05-01,Oahu Elepaio,O‘ahu,‘Elepaio,changed,")
+  })
+}
+
 test "mistakes are listed, and nothing is written" with scenarios {
   with_tool(() => {
     write_file("seen.csv", "{seen}\u{1b}May,Wren,US\n2001-05-01,,US\n")
