@@ -5,6 +5,23 @@ test "case, spaces and apostrophes don't make a new species" {
   expect spellings.species("Cassin's Finch") == "Cassin's Finch"
 }
 
+table Curl | mark: Str {
+  straight | "'"
+  left     | "\u{2018}"
+  right    | "\u{2019}"
+  reversed | "\u{201b}"
+  okina    | "\u{2bb}"
+  modifier | "\u{2bc}"
+}
+
+test "a name means the same however each apostrophe curls" (parts: List<(Curl, Text)>, last: Curl) {
+  ending = each("", "o", "sp")
+  curled = parts.map(((curl, part)) => "{curl.mark}{part}").join("") + "a{last.mark}{ending}"
+  straight = parts.map(((_, part)) => "'{part}").join("") + "a'{ending}"
+  expect key(curled) == key(straight)
+  expect is_one_species(curled) == is_one_species(straight)
+}
+
 test "a group, a choice or a hybrid isn't one species" {
   expect not is_one_species(each("gull sp.", "Gull SP", "A/B Scaup", "A; B", "A x B", "A × B"))
   expect is_one_species(each("Xantus's Murrelet", "Fox Sparrow", "Ibis", "Spinetail"))
