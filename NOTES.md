@@ -20,7 +20,7 @@
 7. My own files are never overwritten, and a mistake in one of them writes nothing.
 
 ## Other rules
-- Names and places match regardless of case, extra spaces and the curl of an apostrophe. Accents count. A changed name is spelled as it first appears in the revisions.
+- Names and places match regardless of case, extra spaces and the curl of an apostrophe or ʻokina. Accents and hyphens count. A changed name is spelled as it first appears in the revisions.
 - A name that no revision mentions is kept and counted, so a misspelled one counts as its own species.
 - A name with `/`, `;`, `×`, or the word `sp`, `spp`, `x` or `hybrid` isn't one species, whatever punctuation is around the word. It's marked ambiguous and never counts, unless a revision turns it into a species.
 - The count "as recorded" is of the distinct species names in the sightings file. A rename is one loss and one gain, and a species is lost if all its sightings become ambiguous.

@@ -4,8 +4,12 @@ import ./splits { Species }
 
 // Ignores case, extra spaces and the curl of an apostrophe, which spreadsheets add unasked.
 pub fn key(name: Str) -> Text {
-  unicode.words(unicode.name_key(name).replace("’", "'")).join(" ")
+  straight = unicode.split_where(unicode.name_key(name), is_apostrophe).join("'")
+  unicode.words(straight).join(" ")
 }
+
+// The last two are letters, and one of them is the ʻokina of Hawaiian names.
+fn is_apostrophe(c: Char) -> Bool { c is '\'' | '‘' | '’' | '‛' | 'ʼ' | 'ʻ' }
 
 // Spells each species the way that it was first written.
 pub type Spellings { by_key: Map<Text, Species> = Map() }
@@ -21,7 +25,10 @@ pub fn is_one_species(name: Str) -> Bool {
   if name.has('/') or name.has(';') or name.contains("×") { return false }
 
   // Punctuation ends a word too, as in "hawk (Buteo sp.)".
-  words = unicode.split_where(name, c => c.is_space() or unicode.is_punctuation_or_symbol(c))
+  words = unicode.split_where(name, c => {
+    c.is_space() or unicode.is_punctuation_or_symbol(c) or is_apostrophe(c)
+  })
+
   not words.any(word => is_doubtful_word(word))
 }
 
