@@ -43,3 +43,9 @@ test "a retired name can't be revised until it comes back" {
   expect read_rows("{twice}2011-01-01,lump,B;C,A,").size == 3
   expect read_rows("2010-01-01,split,A,A;B,\n2012-01-01,split,A,A;C,").size == 2
 }
+
+test "a split that keeps its name can't be listed twice, though it may be made again later" {
+  first = "2010-07-01,split,Winter Wren,Winter Wren;Pacific Wren,yes\n"
+  expect mistakes_in(() => read_rows(first + first)) == ["3: this repeats the revision on line 2"]
+  expect read_rows(first + first.replace("2010", "2015")).size == 2
+}
