@@ -7,6 +7,7 @@ import ./names
 import ./ranges
 import ./report
 import ./revision_table
+import ./sheet { Rejected }
 
 // There are few of each, so that names are often reused and dates often tie.
 table Bird | label: Str {
@@ -384,8 +385,12 @@ fn Seen.lines(self) -> Text {
   "{if @is_after_blank { ", ,,\n" } else { "" }}{@cells().join(",")}\n"
 }
 
+fn revisions_file(table: [Row]) -> Text {
+  "date,change,from,to,by_location\n" + table.map(row => row.line()).join("")
+}
+
 fn World.run(self) -> (Text, report.Report) {
-  revisions = "date,change,from,to,by_location\n" + @table.map(row => row.line()).join("")
+  revisions = revisions_file(@table)
   homes = "species,region\n" + @homes.map(home => home.line()).join("")
   seen = "date,species,location,named_on\n" + @sightings.map(each => each.lines()).join("")
 
@@ -423,4 +428,19 @@ test "the checklists and the report match the model" (
   expect written.text == "{lines.join("\n")}\n"
   expect written.summary == "{lines[..2].join("\n")}\n"
   expect checklists.looks_written(text) and report.looks_written(written.text)
+}
+
+test "a table is refused if any revision is in it twice, wherever and however it's written" (
+  drawn: [Row; 8],
+  typing: Typing,
+  is_marked: Bool,
+) {
+  table = World.of(drawn, [], []).table
+  for row in table {
+    for at in 0..=table.size {
+      var doubled = copy table, spellings = names.Spellings.new()
+      doubled.insert(at, Row { ..row, many: row.many.reversed(), typing, is_marked })
+      expect revision_table.read(revisions_file(doubled), edit spellings) fails Rejected { .. }
+    }
+  }
 }
