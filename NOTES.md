@@ -29,7 +29,7 @@
 - The range table gives each name's latest range. In an earlier split, a species that was later split or renamed occurs wherever its products do, unless its name is gone for good and has rows of its own.
 - A lump's range isn't handed back to its parents. If it keeps a parent's name, or a later revision gives that name to another bird, the parent is known to have occurred only where the lump does and no other parent might, and to have been absent only where the lump is. Anywhere else, an earlier split that made it stays undecided. So list the other parents' ranges too.
 - For ranges, a revision into a name that an earlier one left in use, such as renaming C as A, is a lump with that species. A name that no earlier revision mentions is taken to be new.
-- A revision of a name that an earlier one retired is a mistake, unless the name has come back.
+- A revision of a name that an earlier one retired is a mistake, unless the name has come back. So is a second row with the same date, `from` and `to`.
 - Identical rows are separate sightings. A wholly blank row isn't one.
 - A sightings file that has one of the four added columns is refused, so the output can't be migrated again.
 - An ambiguous sighting's `species` is its candidates with ` / ` between them.

@@ -74,7 +74,12 @@ fn Row.targets(self) -> List<Bird> {
   if @is_split { @many } else { [@one] }
 }
 
-// Leaves out the rows that the program refuses, which revision_table.tests covers.
+fn Row.repeats(self, other: Row) -> Bool {
+  (@year, @is_split, @one) == (other.year, other.is_split, other.one)
+    and Set.of(@many) == Set.of(other.many)
+}
+
+// Leaves out the rows that the program refuses, which other tests cover.
 fn World.of(drawn: [Row], homes: [Home], sightings: [Seen]) -> World {
   tidied = drawn.map(row => Row { ..row, many: Set.of(row.many).keys() })
   var kept = List<Int>(), retired = Set<Bird>()
@@ -82,6 +87,7 @@ fn World.of(drawn: [Row], homes: [Home], sightings: [Seen]) -> World {
     for at, row in tidied {
       if row.year != year or row.many.size < (if row.is_split { 2 } else { 1 }) { continue }
       if row.sources().any(bird => retired.has(bird)) { continue }
+      if kept.any(earlier => row.repeats(tidied[earlier])) { continue }
       retired.extend(row.sources())
       retired.retain(bird => not row.targets().has(bird))
       kept.push(at)

@@ -1,4 +1,5 @@
 // Reads the table of revisions.
+import time { Date }
 import ./names { Spellings }
 import ./revisions { Change, Lump, Revision, is_in_order }
 import ./sheet { Mistake, Rejected, Row }
@@ -21,6 +22,7 @@ pub fn read(text: Str, edit spellings: Spellings) -> List<Revision> {
   })
 
   entries.sort_by(entry => entry.revision.date)
+  check_none_repeats(entries)
   check_parents_exist(entries)
   entries.map(entry => entry.revision)
 }
@@ -69,8 +71,24 @@ fn read_mark(row: Row) -> Bool {
   }
 }
 
-// A revision of a retired name is a repeated row or a wrong date, and would silently miss
-// sightings.
+// Applied twice, a split that keeps its parent's name would act as a lump of its species.
+fn check_none_repeats(entries: [Entry]) {
+  var first_lines = Map<(Date, List<Species>, List<Species>), Size>(), mistakes = List<Mistake>()
+  for entry in entries {
+    revision = entry.revision
+    identity = (revision.date, revision.parents().sorted(), revision.products().sorted())
+    if first_lines.get(identity) is some(earlier) {
+      message = "this repeats the revision on line {earlier}"
+      mistakes.push(Mistake { line: entry.line, message })
+    } else {
+      first_lines[identity] = entry.line
+    }
+  }
+
+  if not mistakes.is_empty() { fail Rejected { mistakes } }
+}
+
+// A revision of a retired name has a wrong name or a wrong date, and would silently miss sightings.
 fn check_parents_exist(entries: [Entry]) {
   var retired_on_line = Map<Species, Size>(), mistakes = List<Mistake>()
   for entry in entries {
