@@ -8,7 +8,10 @@ import ./splits { Area, Daughter, Split }
 pub fn place(text: Str) -> Place { places.parse(text) else panic("that's a place") }
 
 pub fn daughter(species: Str, regions: [Str] = []) -> Daughter {
-  Daughter { species, range: regions.map(region => Area { region: place(region) }) }
+  Daughter {
+    species,
+    range: splits.range_of(regions.map(region => Area { region: place(region) })),
+  }
 }
 
 pub fn day(text: Str) -> Date { Date.parse(text) else panic("that's a date") }

@@ -3,7 +3,7 @@ import ./names { Spellings }
 import ./places { Place, meet }
 import ./revisions { Revision, is_in_order }
 import ./sheet
-import ./splits { Area, Species, may_occur, occurs }
+import ./splits { Area, Range, Species, may_occur, occurs, range_of }
 
 // A species that isn't here has an unknown range.
 pub type Ranges = Map<Species, Set<Area>>
@@ -48,7 +48,7 @@ pub fn attach(take revisions: List<Revision>, take ranges: Ranges) -> List<Froze
     edit revision = revisions[at]
     if edit revision.change is :split(split) {
       for edit daughter in split.daughters {
-        if ranges.get(daughter.species) is some(areas) { daughter.range = areas.keys() }
+        if ranges.get(daughter.species) is some(areas) { daughter.range = range_of(areas.keys()) }
       }
     }
 
@@ -107,8 +107,8 @@ fn undo(revision: Revision, sources: [Species], made_later: Set<Species>, edit r
   has_own_rows = revision.retires(parent) and not made_later.has(parent) and ranges.has(parent)
   for joined in sources[1..] {
     whole = ranges.get(joined) else continue
-    ranges[joined] =
-      Set.of(share(whole.keys(), if has_own_rows { ranges[parent].keys() } else { none }))
+    others = if has_own_rows { range_of(ranges[parent].keys()) } else { none }
+    ranges[joined] = Set.of(share(whole.keys(), others))
   }
 
   if has_own_rows { return }
@@ -125,13 +125,13 @@ fn undo_lump(lumped: Species, members: [Species], made_later: Set<Species>, edit
   for member in members {
     if ranges.has(member) or not (member == lumped or made_later.has(member)) { continue }
     others = combined_range(members.filter(other => other != member), ranges)
-    ranges[member] = Set.of(share(whole.keys(), others?.keys()))
+    ranges[member] = Set.of(share(whole.keys(), others.map(areas => range_of(areas.keys()))))
   }
 }
 
 // Returns the range of one species in a lump, given the whole lump's and that of the others in it.
 // If theirs is unknown, they could be anywhere.
-fn share(whole: [Area], others: [Area]?) -> List<Area> {
+fn share(whole: [Area], others: Range?) -> List<Area> {
   claim every location: Place { may_occur(result, location) == may_occur(whole, location) }
   claim every location: Place {
     if others is some(known) and occurs(whole, location) and not may_occur(known, location) {
@@ -152,8 +152,9 @@ fn share(whole: [Area], others: [Area]?) -> List<Area> {
 
   whole.map(area => {
     known = others else return Area { region: area.region, shared: [area.region] }
-    nearby = known.filter(other => places.overlap(other.region, area.region))
-    Area { region: area.region, shared: area.shared + nearby.map(other => other.region) }
+    nearby = places.find_meeting(known, other => other.region, area.region)
+    shared = area.shared + nearby.map(at => known[at].region)
+    Area { region: area.region, shared: shared.sorted_by(place => place[..]) }
   })
 }
 

@@ -15,7 +15,7 @@ fn range_of_a(rows: Str, later: [Revision] = []) -> List<Text> {
 }
 
 test "a species has the regions of all its rows" {
-  expect range_of_a("A,US/Ohio\nB,Peru\na,Cuba\nA,cuba") == ["us/ohio", "cuba"]
+  expect range_of_a("A,US/Ohio\nB,Peru\na,Cuba\nA,cuba") == ["cuba", "us/ohio"]
   expect range_of_a("B,Peru").is_empty()
 }
 

@@ -1,15 +1,25 @@
 // Decides whether a sighting's location says which of a split's species it was.
-import ./places { Place, meet }
+import ./places { Place, find_meeting, meet }
 
 // A name in its one agreed spelling, so that `==` compares species.
 pub type Species = Text
 
 // One region of a range. If it was listed for a later lump, `shared` has the places where another
 // of the lumped species may be the only reason for that.
-pub data Area { region: Place, shared: List<Place> = [] }
+pub data Area { region: Place, shared: Places = [] }
+
+// These are kept in order, so that a location is quickly found among thousands.
+pub type Places = List<Place> where it.is_sorted_by(place => place[..])
+pub type Range = List<Area> where it.is_sorted_by(area => area.region[..])
+
+pub fn range_of(areas: [Area]) -> Range {
+  claim every area: Area { result.has(area) == areas.has(area) }
+
+  areas.sorted_by(area => area.region[..])
+}
 
 // One of the species that a split makes. Its range is empty if it's unknown.
-pub data Daughter { species: Species, range: List<Area> = [] }
+pub data Daughter { species: Species, range: Range = [] }
 
 pub type Daughters = List<Daughter> where it.size >= 2
 pub data Split { parent: Species, daughters: Daughters, is_by_location: Bool }
@@ -37,15 +47,14 @@ pub spec fn occurs(range: [Area], location: Place) -> Bool {
 fn Daughter.may_occur_at(self, location: Place) -> Bool {
   claim result == may_occur(@range, location)
 
-  @range.any(area => places.overlap(area.region, location))
+  not find_meeting(@range, area => area.region, location).is_empty()
 }
 
 fn Daughter.occurs_at(self, location: Place) -> Bool {
   claim result == occurs(@range, location)
 
-  @range.any(area => {
-    places.overlap(area.region, location)
-      and not area.shared.any(place => places.overlap(place, location))
+  find_meeting(@range, area => area.region, location).any(at => {
+    find_meeting(@range[at].shared, place => place, location).is_empty()
   })
 }
 
@@ -69,16 +78,21 @@ pub fn Split.decide(self, location: Place?) -> Verdict {
 
   if not @is_by_location { return :undecided(:not_by_location) }
   place = location else return :undecided(:no_location)
-  unmapped = @daughters.filter(daughter => daughter.range.is_empty())
-  if not unmapped.is_empty() { return :undecided(:unknown_range(species_of(unmapped))) }
+  unmapped = @species_where(daughter => daughter.range.is_empty())
+  if not unmapped.is_empty() { return :undecided(:unknown_range(unmapped)) }
 
-  possible = @daughters.filter(daughter => daughter.may_occur_at(place))
-  if possible.is_empty() { return :undecided(:none_occurs) }
+  present = @species_where(daughter => daughter.occurs_at(place))
+  if present.size > 1 { return :undecided(:several_occur(present)) }
 
-  present = possible.filter(daughter => daughter.occurs_at(place))
-  if present.size > 1 { return :undecided(:several_occur(species_of(present))) }
-  if present.size == possible.size { return :only(present[0].species) }
-  :undecided(:only_as_lumped(species_of(possible.filter(each => not each.occurs_at(place)))))
+  unsure =
+    @species_where(daughter => daughter.may_occur_at(place) and not daughter.occurs_at(place))
+  if not unsure.is_empty() { return :undecided(:only_as_lumped(unsure)) }
+  if present is [chosen] { :only(chosen) } else { :undecided(:none_occurs) }
+}
+
+// `filter` would copy each daughter's whole range.
+fn Split.species_where(self, is_wanted: fn(Daughter) -> Bool) -> List<Species> {
+  @daughters.filter_map(daughter => if is_wanted(daughter) { copy daughter.species } else { none })
 }
 
 pub fn species_of(daughters: [Daughter]) -> List<Species> {
