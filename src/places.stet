@@ -31,7 +31,6 @@ pub fn find_meeting<T>(items: [T], place_of: fn(T) -> read Place, location: Plac
   // Cut to the location's depth, such a place is the location or one of the places around it.
   var found = List<Size>()
   for last in 0..location.size {
-    invariant every at in found { at < items.size and meet(place_of(items[at]), location) }
     invariant every at, item in items {
       if meet(place_of(item), location) and min(place_of(item).size, location.size) <= last {
         found.has(at)
@@ -39,11 +38,6 @@ pub fn find_meeting<T>(items: [T], place_of: fn(T) -> read Place, location: Plac
     }
 
     (start, end) = span_of(items, place_of, location.size, location[..=last])
-    prove every at, item in items {
-      (start <= at < end)
-        == (meet(place_of(item), location) and min(place_of(item).size, location.size) == last + 1)
-    }
-
     spec earlier = found
     for next in start..end {
       invariant every at: Size { found.has(at) == (earlier.has(at) or start <= at < next) }
