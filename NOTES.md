@@ -7,6 +7,8 @@
 - **Is a species that the range table leaves out absent everywhere?** No, its range is unknown, and so location decides nothing in its split.
 - **Can a lump's range settle an earlier split, if the lump kept a name and its other parent has no rows?** Only against that name: the other parent could account for any of the range, so a sighting inside it stays ambiguous.
 - **If a lump is split again into exactly its parents' old names, are they the same species as before?** For ranges, yes: an earlier split uses the ranges that they have now. If the line between them has moved, that can settle a sighting wrongly. A lumped name that comes back in any other way is taken for another bird.
+- **Is a rename or split into a name that no earlier revision mentions a new species?** Yes, even if the sightings already use that name. If it really joins an existing species, that species' whole range can settle an earlier split wrongly. Writing the join as a lump avoids that.
+- **Should a range row be refused if its species is in no revision or sighting?** It isn't, so that one table can serve many birders. A misspelled row is silently lost, and the other candidate may then be picked there.
 - **Should a run refuse to replace results that I've edited by hand?** It doesn't: edits below a file's first line are lost without warning.
 - **Should a subspecies or a guess count?** "Dark-eyed Junco (Oregon)", "Merlin?" and "Scaup or Teal" each count as a species of their own, and miss the revisions of the plain name.
 
@@ -28,10 +30,12 @@
 - A lump forgets which parent a sighting was. If it's split again, only location can tell them apart.
 - The range table gives each name's latest range. In an earlier split, a species that was later split or renamed occurs wherever its products do, unless its name is gone for good and has rows of its own.
 - A lump's range isn't handed back to its parents. If it keeps a parent's name, or a later revision gives that name to another bird, the parent is known to have occurred only where the lump does and no other parent might, and to have been absent only where the lump is. Anywhere else, an earlier split that made it stays undecided. So list the other parents' ranges too.
-- For ranges, a revision into a name that an earlier one left in use, such as renaming C as A, is a lump with that species. A name that no earlier revision mentions is taken to be new.
+- For ranges, a revision into a name that an earlier one left in use, such as renaming C as A, is a lump with that species.
 - A revision of a name that an earlier one retired is a mistake, unless the name has come back. So is a second row with the same date, `from` and `to`.
+- A sighting's location is one place. In `US/Oregon/Bend; US/Maine`, all that follows `US/Oregon` is taken to be inside it.
+- A rename that changes only case or an apostrophe changes nothing, though it's given as a reason.
 - Identical rows are separate sightings. A wholly blank row isn't one.
 - A sightings file that has one of the four added columns is refused, so the output can't be migrated again.
 - An ambiguous sighting's `species` is its candidates with ` / ` between them.
 - Cells are copied exactly, even one that a spreadsheet would take for a formula. The output is UTF-8, with LF and no byte-order mark.
-- `--out` can't be a link, and its parent folder has to exist. A folder is taken for an earlier run's if it holds just checklists.csv and report.txt, and each has the first line that a run gives it.
+- `--out` can't be a link, and its parent folder has to exist. A folder is taken for an earlier run's if it holds just checklists.csv and report.txt, and each has the first line that a run gives it. The folder keeps its permissions, but its files get the default ones.

@@ -32,7 +32,9 @@ are written as 2010-07-31. The files in example/ show each one, though their ran
 
 A place is a path from wide to narrow, such as `US/Oregon/Sauvie Island`, with any levels that you
 like. A species occurs at a location if either the location or one of its regions is inside the
-other. So a sighting in plain `US` is checked against every region in the US.
+other. So a sighting in plain `US` is checked against every region in the US. A species is taken to
+be absent wherever its rows don't reach, so a missing or misspelled row can settle a sighting
+wrongly.
 
 If a lump keeps one species' name, list the ranges of the others in it too. Where one of them
 occurs, or if its range is missing, the lump's rows can't show that the first species was there, and
@@ -41,6 +43,7 @@ so they don't settle an earlier split in its favor.
 A split may keep the old name for one of its species. A Winter Wren that you saw after the 2010
 split is taken to be the new Winter Wren, and is left alone. Use `named_on` if you were still using
 an old guide, or to settle an old sighting yourself: write its species, and a date after the split.
+The split's own date won't do, since a revision applies to names of that day.
 
 ## What you get
 - **checklists.csv** has your rows in your order, with `species` updated and four more columns:
@@ -59,9 +62,9 @@ Proved, for every run that gets as far as saving. The proofs rely on the CSV lib
 - Given the ranges that a split's species had at the time, it picks one exactly when it's marked,
   the sighting has a location, every candidate has a range, one is known to occur there and no other
   might. It never rules out one that might occur there.
-- Every row of the revisions file that isn't blank gives a revision, and they're applied in order of
-  date. None from a sighting's `named_on` date onward is skipped. Earlier ones apply only if the
-  last of them to mention its name retired it, and then from that one on.
+- There are as many revisions as rows in your table that aren't blank, and they're applied in order
+  of date. A sighting goes through every revision from its `named_on` date onward. If its name had
+  been retired by then and hadn't come back, it starts from the revision that retired it.
 - A sighting's candidates are exactly the species that those revisions could lead to, each listed
   once. Its row's `species`, `migration` and `candidates` say so.
 - Its `reason` has a dated sentence for each revision that touched it, in order, and for no other.
@@ -86,4 +89,5 @@ Only tested, by examples and in part against a slow model of both output files:
 Checked as it runs: indexes and sums that aren't proved safe, which would stop the program.
 
 Time grows with sightings times revisions: 500,000 and 4,000 take about 15 seconds. Ranges may
-list thousands of places, such as counties, though a vague location is checked against each one in it.
+list thousands of places, such as counties, though a vague location is checked against each one
+in it.
