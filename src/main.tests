@@ -108,6 +108,51 @@ test "a name or a place matches when its apostrophe curls the other way" with sc
   })
 }
 
+const wren_revisions = """
+  2010-07-01,split,Winter Wren,Winter Wren; Pacific Wren,yes
+  2018-07-01,rename,Gray Jay,Canada Jay,
+  """
+
+const wren_ranges = """
+  Winter Wren,US/Maine
+  Winter Wren,Canada/Alberta
+  Pacific Wren,US/Oregon
+  Pacific Wren,Canada/Alberta
+  """
+
+// Runs the tool on these rows, and returns the lines that it prints above "Wrote".
+fn printed_for(
+  sightings: Str,
+  revision_rows: Str = wren_revisions,
+  range_rows: Str = wren_ranges,
+) -> List<Text> {
+  write_file("seen.csv", "date,species,location\n{sightings}")
+  write_file("revisions.csv", "date,change,from,to,by_location\n{revision_rows}")
+  write_file("ranges.csv", "species,region\n{range_rows}")
+  ran = run_command(command)
+  expect ran.exit_code == 0 and ran.stderr == ""
+  above = ran.stdout.strip_suffix("\nWrote checklists.csv and report.txt in out\n")
+    else panic("the last line says what was written")
+  above.split('\n').map(line => copy line)
+}
+
+test "a guess doesn't count" with scenarios {
+  sightings = """
+    2015-05-09,Merlin?,US/Maine
+    2015-05-09,? Merlin,US/Maine
+    2015-05-09,Greater or Lesser Scaup,US/Maine
+    2015-05-09,Scaup (OR Teal),US/Maine
+    2015-05-09,Orchard Oriole,US/Maine
+    2016-04-02,California Condor,US/California
+    """
+  with_tool(() => {
+    expect printed_for(sightings) == [
+      "Life list: 2 species as recorded, 2 now (0 gained, 0 lost).",
+      "6 sightings: 2 unchanged, 0 changed, 4 ambiguous.",
+    ]
+  })
+}
+
 test "mistakes are listed, and nothing is written" with scenarios {
   with_tool(() => {
     write_file("seen.csv", "{seen}\u{1b}May,Wren,US\n2001-05-01,,US\n")
