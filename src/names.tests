@@ -39,6 +39,7 @@ table Marker      | word: Str {
   cross           | "x"
   times           | "×"
   hybrid          | "hybrid"
+  choice          | "or"
 }
 
 // Whatever might be typed between two words.
@@ -61,7 +62,12 @@ test "a marker counts wherever it's a word of its own, and never as part of a lo
   expect not is_one_species("gull{left}{word}{right}large")
   expect not is_one_species("gull{left}{word}") and not is_one_species("{word}{right}gull")
   if marker is not :times {
-    expect is_one_species("gull{left}{word}é{right}large")
-    expect is_one_species("gull{left}e\u{301}{word}{right}large")
+    is_guess = left.has('?') or right.has('?')
+    expect is_one_species("gull{left}{word}é{right}large") == not is_guess
+    expect is_one_species("gull{left}e\u{301}{word}{right}large") == not is_guess
   }
+}
+
+test "a sign of doubt counts anywhere, even inside a word" (before: Text, after: Text) {
+  expect not is_one_species("{before}{each("/", ";", "×", "?")}{after}")
 }
