@@ -10,7 +10,7 @@
 - **Is a rename or split into a name that no earlier revision mentions a new species?** Yes, even if the sightings already use that name. If it really joins an existing species, that species' whole range can settle an earlier split wrongly. Writing the join as a lump avoids that.
 - **Should a range row be refused if its species is in no revision or sighting?** It isn't, so that one table can serve many birders. A misspelled row is silently lost, and the other candidate may then be picked there.
 - **Should a run refuse to replace results that I've edited by hand?** It doesn't: edits below a file's first line are lost without warning.
-- **Should a subspecies or a guess count?** "Dark-eyed Junco (Oregon)", "Merlin?" and "Scaup or Teal" each count as a species of their own, and miss the revisions of the plain name.
+- **Should a subspecies count?** "Dark-eyed Junco (Oregon)" counts as a species of its own, and misses the revisions of the plain name.
 
 ## Rules that must always hold
 1. None of my sightings is dropped or duplicated.
@@ -24,7 +24,7 @@
 ## Other rules
 - Names and places match regardless of case, extra spaces and the curl of an apostrophe or ʻokina. Accents and hyphens count. A changed name is spelled as it first appears in the revisions.
 - A name that no revision mentions is kept and counted, so a misspelled one counts as its own species.
-- A name with `/`, `;`, `×`, or the word `sp`, `spp`, `x` or `hybrid` isn't one species, whatever punctuation is around the word. It's marked ambiguous and never counts, unless a revision turns it into a species.
+- A name with `/`, `;`, `×` or `?`, or the word `sp`, `spp`, `x`, `hybrid` or `or`, isn't one species, whatever punctuation is around the word. It's marked ambiguous and never counts, unless a revision turns it into a species.
 - The count "as recorded" is of the distinct species names in the sightings file. A rename is one loss and one gain, and a species is lost if all its sightings become ambiguous.
 - A later split acts on each of an ambiguous sighting's candidates separately, so location may narrow one of them while the others stay.
 - A lump forgets which parent a sighting was. If it's split again, only location can tell them apart.

@@ -20,9 +20,10 @@ pub fn Spellings.species(edit self, name: Str) -> Species {
   @by_key.get_or_insert(key(name), unicode.trim(name))
 }
 
-// Birders also record "gull sp.", "Greater/Lesser Scaup" and hybrids such as "Mallard x Gadwall".
+// Birders also record "gull sp.", "Greater/Lesser Scaup", guesses such as "Merlin?" and hybrids
+// such as "Mallard x Gadwall".
 pub fn is_one_species(name: Str) -> Bool {
-  if name.has('/') or name.has(';') or name.contains("×") { return false }
+  if name.has('/') or name.has(';') or name.has('?') or name.contains("×") { return false }
 
   // Punctuation ends a word too, as in "hawk (Buteo sp.)".
   words = unicode.split_where(name, c => {
@@ -33,5 +34,5 @@ pub fn is_one_species(name: Str) -> Bool {
 }
 
 fn is_doubtful_word(word: Str) -> Bool {
-  ["sp", "spp", "x", "hybrid"].any(doubtful => word.equals_no_case_ascii(doubtful))
+  ["sp", "spp", "x", "hybrid", "or"].any(doubtful => word.equals_no_case_ascii(doubtful))
 }
