@@ -34,6 +34,38 @@ test "named_on says which sense of a name is meant" {
     == ["date species", "2001-01-01 Old", "2020-01-01 New"]
 }
 
+fn species_read_from(name: Str) -> Text {
+  var spellings = Spellings.new()
+  read("date,species,location\n2001-01-01,{name},w", edit spellings).sightings[0].species
+}
+
+// Rubs out one innermost pair of brackets at a time.
+fn slow_species_of(name: Str) -> Text {
+  var rest = copy name
+  while rest.find(')') is some(close) and rest[..close].find_last('(') is some(open) {
+    rest = "{rest[..open]} {rest[close + 1..]}"
+  }
+
+  is_whole = rest == name or rest.has('(') or rest.has(')') or rest.is_blank()
+  if is_whole { copy name.trim() } else { rest.words().list().join(" ") }
+}
+
+test "every short name with brackets is read as the words outside them, or else whole" {
+  var written: List<Text> = [""]
+  for _ in 0..7 {
+    written = written.flat_map(start => ["a", " ", "(", ")"].map(next => "{start}{next}"))
+    for name in written.filter(name => not name.is_blank()) {
+      expect species_read_from(name) == slow_species_of(name)
+    }
+  }
+}
+
+test "doubt in any part of a name keeps it whole" {
+  doubt = each("a/b", "a;b", "a×b", "a?", "sp.", "spp", "a x b", "hybrid", "a or b")
+  name = each("Jay ({doubt})", "Jay (a ({doubt}))", "({doubt})Jay", "{doubt} (Jay)")
+  expect species_read_from(name) == name
+}
+
 test "any note is copied exactly" (note: Text) {
   var writer = csv.Writer.for_programs(',')
   writer.write_row(["date", "species", "location", "notes"])

@@ -9,12 +9,13 @@ import ./report
 import ./revision_table
 import ./sheet { Rejected }
 
-// There are few of each, so that names are often reused and dates often tie.
+// There are few of each, so that names are often reused and dates often tie. One name has brackets,
+// and without them it's another's.
 table Bird | label: Str {
   ash      | "Ash's Owl"
   bay      | "Bay Wren"
   cliff    | "Cliff Tit"
-  dune     | "Dune Lark"
+  dune     | "Cliff Tit (Dune)"
   eider    | "Rüppell's Eider"
   gull     | "gull sp."
 }
@@ -40,6 +41,17 @@ fn Typing.spell(self, text: Str) -> Text {
   }
 }
 
+// Where a birder might add something in brackets.
+type Aside = before | between | after
+
+fn Aside.add_to(self, name: Str) -> Text {
+  match self {
+    :before => "(juv.){name}"
+    :between => name.replace(" ", "(Bay (dark) Wren)")
+    :after => "{name} (Cliff Tit) ()"
+  }
+}
+
 data Row {
   year: Year,
   is_split: Bool,
@@ -55,6 +67,7 @@ data Seen {
   year: Year,
   named_in: Year?,
   bird: Bird,
+  aside: Aside?,
   area: Area?,
   typing: Typing,
   is_after_blank: Bool,
@@ -102,13 +115,26 @@ fn World.of(drawn: [Row], homes: [Home], sightings: [Seen]) -> World {
   }
 }
 
+// The species that a sighting was recorded as.
+fn World.recorded(self, seen: Seen) -> Bird {
+  is_revised = @table.any(row => row.one is :dune or row.many.has(:dune))
+  if seen.bird is :dune and (seen.has_aside() or not is_revised) { :cliff } else { seen.bird }
+}
+
+fn World.loses_brackets(self, seen: Seen) -> Bool {
+  seen.has_aside() or @recorded(seen) != seen.bird
+}
+
 // A name is shown as it's first typed, in the revisions, or else the ranges, or else the sightings.
 fn World.shown(self, bird: Bird) -> Text {
   typing = @table.first_where(row => row.one == bird or row.many.has(bird))?.typing
     else @homes.first_where(home => home.bird == bird)?.typing
-    else @sightings.first_where(seen => seen.bird == bird)?.typing
+  if typing is some(in_table) { return copy in_table.spell(bird.label).trim() }
+
+  first = @sightings.first_where(seen => @recorded(seen) == bird)
     else panic("a bird that's shown was typed somewhere")
-  copy typing.spell(bird.label).trim()
+  name = copy first.typing.spell(bird.label).trim()
+  if @loses_brackets(first) { name.replace("\u{a0}", " ") } else { name }
 }
 
 // The birds that go into row `at`, including a target that an earlier row had left in use.
@@ -237,10 +263,10 @@ fn World.fates_of(self, seen: Seen) -> List<Fate> {
   var first = 0
   for at, row in @rows {
     if row.year >= (seen.named_in else seen.year) { break }
-    if row.targets().has(seen.bird) { first = at + 1 }
+    if row.targets().has(@recorded(seen)) { first = at + 1 }
   }
 
-  @fates(seen.bird, seen.area, first)
+  @fates(@recorded(seen), seen.area, first)
 }
 
 fn World.candidates(self, seen: Seen) -> List<Bird> {
@@ -274,7 +300,7 @@ fn World.settled(self, seen: Seen) -> Bird? {
 
 fn World.status(self, seen: Seen) -> Text {
   bird = @settled(seen) else return "ambiguous"
-  if bird == seen.bird { "unchanged" } else { "changed" }
+  if bird == @recorded(seen) { "unchanged" } else { "changed" }
 }
 
 // Groups the values by key, in the order that the keys first appear.
@@ -290,7 +316,7 @@ fn count(sightings: Int) -> Text {
 
 fn World.report_lines(self) -> List<Text> {
   by_date = @sightings.sorted_by(seen => seen.year)
-  before = @by_name(by_date.map(seen => seen.bird).filter(bird => bird is not :gull))
+  before = @by_name(by_date.map(seen => @recorded(seen)).filter(bird => bird is not :gull))
   after = @by_name(by_date.filter_map(seen => @settled(seen)))
   gained = after.filter(bird => not before.has(bird))
   lost = before.filter(bird => not after.has(bird))
@@ -307,7 +333,7 @@ fn World.report_lines(self) -> List<Text> {
   ]
   for bird in gained {
     lines.push("  {@shown(bird)}")
-    seen_as = by_date.filter(seen => @settled(seen) == bird).map(seen => (seen.bird, seen))
+    seen_as = by_date.filter(seen => @settled(seen) == bird).map(seen => (@recorded(seen), seen))
     for recorded, group in grouped(seen_as) {
       lines.push("    {count(group.size)} recorded as {@shown(recorded)}")
     }
@@ -316,7 +342,7 @@ fn World.report_lines(self) -> List<Text> {
   lines.append(["", "Lost ({lost.size})"])
   for bird in lost {
     lines.push("  {@shown(bird)}")
-    became = by_date.filter(seen => seen.bird == bird).map(seen => (@candidates(seen), seen))
+    became = by_date.filter(seen => @recorded(seen) == bird).map(seen => (@candidates(seen), seen))
     for candidates, group in grouped(became) {
       state = if candidates.size == 1 { "now" } else { "now uncertain:" }
       lines.push("    {count(group.size)} {state} {@list(candidates, "or")}")
@@ -352,7 +378,8 @@ fn World.uncertain_lines(self, life_list: [Bird]) -> List<Text> {
     for reasons, group in grouped(groups[candidates].map(each => (@reasons(each.1), each))) {
       for (number, seen) in group {
         place = if seen.area is none { "no location" } else { seen.place() }
-        lines.push("    line {number}: {@shown(seen.bird)}, {seen.year}-07-01, {place}")
+        name = if @loses_brackets(seen) { copy seen.name().trim() } else { @shown(seen.bird) }
+        lines.push("    line {number}: {name}, {seen.year}-07-01, {place}")
       }
 
       for reason in reasons { lines.push("      {reason}") }
@@ -371,6 +398,14 @@ fn World.life_list_lines(self, life_list: [Bird]) -> List<Text> {
   })
 }
 
+// With an aside, "gull sp." would be a new name that's taken whole, which other tests cover.
+fn Seen.has_aside(self) -> Bool { @aside is not none and @bird is not :gull }
+
+fn Seen.name(self) -> Text {
+  if @has_aside() and @aside is some(aside) { return @typing.spell(aside.add_to(@bird.label)) }
+  @typing.spell(@bird.label)
+}
+
 fn Seen.place(self) -> Text { copy @typing.spell(@area?.path else "").trim() }
 
 fn Row.line(self) -> Text {
@@ -384,7 +419,7 @@ fn Home.line(self) -> Text { "{@typing.spell(@bird.label)},{@typing.spell(@area.
 
 fn Seen.cells(self) -> List<Text> {
   named_on = @named_in.map(year => "{year}-07-01") else ""
-  ["{@year}-07-01", @typing.spell(@bird.label), @typing.spell(@area?.path else ""), named_on]
+  ["{@year}-07-01", @name(), @typing.spell(@area?.path else ""), named_on]
 }
 
 fn Seen.lines(self) -> Text {
@@ -427,7 +462,7 @@ test "the checklists and the report match the model" (
     listed = if status == "ambiguous" { candidates.join("; ") } else { "" }
     reason = world.reasons(seen).join(" ")
     expect rows[at + 1] == cells + [original, status, listed, reason]
-    expect world.candidates(seen) == [seen.bird] or not reason.is_empty()
+    expect world.candidates(seen) == [world.recorded(seen)] or not reason.is_empty()
   }
 
   lines = world.report_lines()
