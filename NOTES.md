@@ -10,22 +10,24 @@
 - **Is a rename or split into a name that no earlier revision mentions a new species?** Yes, even if the sightings already use that name. If it really joins an existing species, that species' whole range can settle an earlier split wrongly. Writing the join as a lump avoids that.
 - **Should a range row be refused if its species is in no revision or sighting?** It isn't, so that one table can serve many birders. A misspelled row is silently lost, and the other candidate may then be picked there.
 - **Should a run refuse to replace results that I've edited by hand?** It doesn't: edits below a file's first line are lost without warning.
-- **Should a subspecies count?** "Dark-eyed Junco (Oregon)" counts as a species of its own, and misses the revisions of the plain name.
 
 ## Rules that must always hold
 1. None of my sightings is dropped or duplicated.
-2. Each sighting keeps the name that I wrote, and says why it changed.
+2. Each sighting keeps the whole name that I wrote, and says why it changed.
 3. After a split, my sighting gets a species only if the split is decidable by location and exactly one candidate occurs there.
 4. Otherwise my sighting keeps every species that it could be, until later revisions leave just one.
 5. An ambiguous sighting never adds to my life count.
 6. The report adds up: what I had, plus what I gained, less what I lost, is what I have.
 7. My own files are never overwritten, and a mistake in one of them writes nothing.
+8. Unless its name is taken whole, my sighting gets the same candidates, and gives the same life list, as it would without its bracketed parts.
 
 ## Other rules
 - Names and places match regardless of case, extra spaces and the curl of an apostrophe or ʻokina. Accents and hyphens count. A changed name is spelled as it first appears in the revisions.
+- Brackets may be nested, and each one ends a word. The words outside them are joined by single spaces, while a name with no brackets keeps the spacing that it was first written with.
+- In the report, an uncertain sighting's own line has its name as written if brackets were left out of its species. A name that's taken whole is spelled there as it first appears in the three files.
 - A name that no revision mentions is kept and counted, so a misspelled one counts as its own species.
 - A name with `/`, `;`, `×` or `?`, or the word `sp`, `spp`, `x`, `hybrid` or `or`, isn't one species, whatever punctuation is around the word. It's marked ambiguous and never counts, unless a revision turns it into a species.
-- The count "as recorded" is of the distinct species names in the sightings file. A rename is one loss and one gain, and a species is lost if all its sightings become ambiguous.
+- The count "as recorded" is of the distinct species in the sightings file. A rename is one loss and one gain, and a species is lost if all its sightings become ambiguous.
 - A later split acts on each of an ambiguous sighting's candidates separately, so location may narrow one of them while the others stay.
 - A lump forgets which parent a sighting was. If it's split again, only location can tell them apart.
 - The range table gives each name's latest range. In an earlier split, a species that was later split or renamed occurs wherever its products do, unless its name is gone for good and has rows of its own.

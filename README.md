@@ -45,10 +45,18 @@ split is taken to be the new Winter Wren, and is left alone. Use `named_on` if y
 an old guide, or to settle an old sighting yourself: write its species, and a date after the split.
 The split's own date won't do, since a revision applies to names of that day.
 
+A sighting's species is the words outside its name's round brackets, so "Dark-eyed Junco (Oregon)"
+is revised and counted as Dark-eyed Junco. The brackets are no evidence in a split. The name is taken
+whole if a revision has the whole of it, if its brackets don't pair up, if nothing would be left, or
+if any part marks it as not one species, as in "hawk (Buteo sp.)", "Merlin?" or "Scaup or Teal".
+
 ## What you get
 - **checklists.csv** has your rows in your order, with `species` updated and four more columns:
   `original_species`, `migration` (`unchanged`, `changed` or `ambiguous`), `candidates` and `reason`.
+  A sighting that ends as the species it began as is `unchanged`, and keeps its `species` cell,
+  brackets and all. `original_species` always has all that you wrote.
 - **report.txt** lists the species gained, lost and left uncertain, and then your new life list.
+  It names the species alone, except that an uncertain sighting's own line keeps your brackets.
 
 The `--out` folder is replaced whole, so it has to be new, empty or an earlier run's. Edits to the
 results are lost, so make corrections in your sightings file. The exit code is 1 for mistakes in a
@@ -78,6 +86,8 @@ Proved, for every run that gets as far as saving. The proofs rely on the CSV lib
 Only tested, by examples and in part against a slow model of both output files:
 - That a valid file is accepted, and what its cells mean: the dates, the places, each revision's
   species and mark, which spellings match, and telling a species from a name such as "gull sp."
+- Which species a name with brackets is, and so that it ends up as it would without them. What's
+  proved above starts from that species.
 - That revisions of one date keep the table's order.
 - Working out the range that a species had at the time of a split. That's also tested against
   made-up histories whose true ranges are known. Just one step is proved: a share of a lump's range

@@ -5,6 +5,7 @@ import ./migration { Migrated, Sighting }
 import ./names { Spellings }
 import ./reasons
 import ./sheet { Row }
+import ./splits { Species }
 
 const added_columns: List<Text> = ["original_species", "migration", "candidates", "reason"]
 
@@ -23,7 +24,8 @@ pub spec fn are_rows_of(sightings: [Sighting], text: Str) -> Bool {
   rows.size > 0 and cells_of(sightings) == sheet.without_blanks(rows[1..])
 }
 
-pub fn read(text: Str, edit spellings: Spellings) -> Checklists {
+// `revised` has the names that are in the revisions.
+pub fn read(text: Str, revised: Set<Species>, edit spellings: Spellings) -> Checklists {
   spec rows = sheet.rows_of(text)
   claim if succeeds {
     are_rows_of(result.sightings, text) and result.layout.header == rows[0]
@@ -51,21 +53,26 @@ pub fn read(text: Str, edit spellings: Spellings) -> Checklists {
       cells_of(sightings) + table.rows_left() == sheet.without_blanks(rows[1..])
     }
 
-    sightings.push(read_sighting(table.row(), edit spellings)) catch mistake { table.note(mistake) }
+    sightings.push(read_sighting(table.row(), revised, edit spellings)) catch mistake {
+      table.note(mistake)
+    }
   }
 
   table.finish()
   Checklists { layout: Layout { header: table.header, species_column }, sightings }
 }
 
-fn read_sighting(row: Row, edit spellings: Spellings) -> Sighting {
+fn read_sighting(row: Row, revised: Set<Species>, edit spellings: Spellings) -> Sighting {
   claim if succeeds {
     result.source.cells == row.cells and result.source.line == row.line
   }
 
   date = row.date("date")
+  name = row.required("species")
+  whole = spellings.species(name)
+  shortened = if revised.has(whole) { none } else { names.without_brackets(name) }
   Sighting {
-    species: spellings.species(row.required("species")),
+    species: if shortened is some(words) { spellings.species(words) } else { whole },
     date,
     named_on: if row.optional("named_on") is none { date } else { row.date("named_on") },
     location: if row.optional("location") is none { none } else { row.place("location") },
@@ -73,6 +80,7 @@ fn read_sighting(row: Row, edit spellings: Spellings) -> Sighting {
       line: row.line,
       cells: row.cells,
       location: row.optional("location") else "",
+      full_name: if shortened is none { none } else { name },
     },
   }
 }

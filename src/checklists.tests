@@ -4,7 +4,7 @@ fn updated(text: Str) -> Text {
   var spellings = Spellings.new()
   _ = spellings.species("Old")
   revision = split("2010-07-01", "Old", [daughter("New", ["w"]), daughter("Old", ["e"])])
-  checklists = read(text, edit spellings)
+  checklists = read(text, Set(), edit spellings)
   write(checklists.layout, migration.migrate([Frozen.of(revision)], checklists.sightings))
 }
 
@@ -36,7 +36,7 @@ test "named_on says which sense of a name is meant" {
 
 fn species_read_from(name: Str) -> Text {
   var spellings = Spellings.new()
-  read("date,species,location\n2001-01-01,{name},w", edit spellings).sightings[0].species
+  read("date,species,location\n2001-01-01,{name},w", Set(), edit spellings).sightings[0].species
 }
 
 // Rubs out one innermost pair of brackets at a time.

@@ -10,6 +10,7 @@ import ./names { Spellings }
 import ./ranges
 import ./report
 import ./revision_table
+import ./revisions
 import ./sheet { Rejected }
 
 // Updates a birder's checklists for species that were split, lumped or renamed.
@@ -62,7 +63,7 @@ fn prepare(options: Options) -> Results {
   claim if succeeds {
     any revision_table.read(_, _) returned listed {
       any ranges.read(_, _) returned regions {
-        any checklists.read(_, _) returned recorded {
+        any checklists.read(_, _, _) returned recorded {
           migrated = migration.migrate(ranges.attach(listed, regions), recorded.sightings)
           result.files.size == 2
             and result.files[0].name == "checklists.csv"
@@ -78,7 +79,7 @@ fn prepare(options: Options) -> Results {
   // The harm: from my file to the checklists, no sighting is dropped, duplicated or loses its name.
   claim if succeeds {
     any io.read_text(path, _) returned original {
-      path == options.sightings.path() and any checklists.read(_, _) returned recorded {
+      path == options.sightings.path() and any checklists.read(_, _, _) returned recorded {
         checklists.keeps_every_row(
           result.files[0].contents,
           original,
@@ -92,7 +93,8 @@ fn prepare(options: Options) -> Results {
   var spellings = Spellings.new()
   listed = load(options.revisions, text => revision_table.read(text, edit spellings))
   regions = load(options.ranges, text => ranges.read(text, edit spellings))
-  recorded = load(options.sightings, text => checklists.read(text, edit spellings))
+  revised = revisions.names_in(listed)
+  recorded = load(options.sightings, text => checklists.read(text, revised, edit spellings))
 
   migrated = migration.migrate(ranges.attach(listed, regions), recorded.sightings)
   prove migrated.map(each => each.sighting) == recorded.sightings

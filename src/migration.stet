@@ -4,7 +4,7 @@ import ./places { Place }
 import ./revisions { Revision, is_in_order, may_become }
 import ./splits { Species }
 
-// `species` is the name that the birder wrote, in the sense that it had on `named_on`.
+// `species` is the one that the birder named, in the sense that it had on `named_on`.
 pub data Sighting {
   species: Species,
   date: Date,
@@ -14,7 +14,12 @@ pub data Sighting {
 }
 
 // The sighting's row, as the birder wrote it.
-pub data Source { line: Size = 0, cells: List<Text> = [], location: Text = "" }
+pub data Source {
+  line: Size = 0,
+  cells: List<Text> = [],
+  location: Text = "",
+  full_name: Text? = none,  // the name with its brackets, if the species leaves them out
+}
 
 pub data Migrated { sighting: Sighting, outcome: Outcome }
 

@@ -7,6 +7,7 @@ import ./names
 import ./ranges
 import ./report
 import ./revision_table
+import ./revisions
 import ./sheet { Rejected }
 
 // There are few of each, so that names are often reused and dates often tie. One name has brackets,
@@ -431,14 +432,14 @@ fn revisions_file(table: [Row]) -> Text {
 }
 
 fn World.run(self) -> (Text, report.Report) {
-  revisions = revisions_file(@table)
+  changes = revisions_file(@table)
   homes = "species,region\n" + @homes.map(home => home.line()).join("")
   seen = "date,species,location,named_on\n" + @sightings.map(each => each.lines()).join("")
 
   var spellings = names.Spellings.new()
-  listed = revision_table.read(revisions, edit spellings)
+  listed = revision_table.read(changes, edit spellings)
   regions = ranges.read(homes, edit spellings)
-  recorded = checklists.read(seen, edit spellings)
+  recorded = checklists.read(seen, revisions.names_in(listed), edit spellings)
   migrated = migration.migrate(ranges.attach(listed, regions), recorded.sightings)
   (checklists.write(recorded.layout, migrated), report.write(migrated))
 }

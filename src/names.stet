@@ -20,6 +20,29 @@ pub fn Spellings.species(edit self, name: Str) -> Species {
   @by_key.get_or_insert(key(name), unicode.trim(name))
 }
 
+// Returns the words outside a name's round brackets, such as "Dark-eyed Junco" for "Dark-eyed
+// (Oregon) Junco". It's none if the name has to be taken whole: there are no brackets, some part
+// marks it as not one species, the brackets don't pair up or nothing would be left.
+pub fn without_brackets(name: Str) -> Text? {
+  if not name.has('(') or not is_one_species(name) { return none }
+
+  var outside = "", depth = 0
+  for c in name.chars {
+    match c {
+      '(' => depth += 1
+      ')' if depth == 0 => return none
+      ')' => {
+        depth -= 1
+        outside.push(' ')
+      }
+      else => if depth == 0 { outside.push_char(c) }
+    }
+  }
+
+  words = unicode.words(outside)
+  if depth > 0 or words.is_empty() { none } else { words.join(" ") }
+}
+
 // Birders also record "gull sp.", "Greater/Lesser Scaup", guesses such as "Merlin?" and hybrids
 // such as "Mallard x Gadwall".
 pub fn is_one_species(name: Str) -> Bool {

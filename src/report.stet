@@ -116,7 +116,8 @@ fn doubt(candidates: [Species], group: Group, lists: LifeLists) -> List<Text> {
   for migrated in group {
     sighting = migrated.sighting
     place = if sighting.location is none { "no location" } else { sighting.source.location[..] }
-    line = "  line {sighting.source.line}: {sighting.species}, {sighting.date}, {place}"
+    name = sighting.source.full_name else sighting.species
+    line = "  line {sighting.source.line}: {name}, {sighting.date}, {place}"
     by_reasons.get_or_insert(reasons.explain(migrated), []).push(line)
   }
 

@@ -7,7 +7,7 @@ fn report_on(rows: Str) -> Text {
     split("2010-07-01", "Old", [daughter("West", ["w"]), daughter("East", ["e"])]),
     lump("2020-07-01", ["A", "B"], "A"),
   ]
-  recorded = checklists.read("date,species,location\n{rows}", edit spellings)
+  recorded = checklists.read("date,species,location\n{rows}", Set(), edit spellings)
   write(migration.migrate(revisions.map(each => Frozen.of(each)), recorded.sightings)).text
 }
 

@@ -54,6 +54,16 @@ pub fn Revision.retires(self, species: Species) -> Bool {
   @revises(species) and not @makes(species)
 }
 
+// Every name that's in a revision's `from` or `to`.
+pub fn names_in(revisions: [Revision]) -> Set<Species> {
+  claim every species: Species {
+    result.has(species)
+      == any revision in revisions { revision.revises(species) or revision.makes(species) }
+  }
+
+  Set.of(revisions.flat_map(revision => revision.parents() + revision.products()))
+}
+
 // Whether a bird that was `before` could be `after`, once the revision is made.
 pub spec fn may_become(
   revision: Revision,
