@@ -235,6 +235,56 @@ test "or if it's doubtful, its brackets don't pair up or nothing would be left" 
   })
 }
 
+test "a misspelled range row is reported once, and changes no sighting" with scenarios {
+  range_rows = """
+    Winter Wren,US/Maine
+    Winter Wren,Canada/Alberta
+    Pacific Wren,US/Oregon
+    Pacifc Wren,Canada/Alberta
+    pacifc  wren,Canada/Yukon
+    """
+  with_tool(() => {
+    expect printed_for("2008-07-19,Winter Wren,Canada/Alberta", wren_revisions, range_rows) == [
+      "Life list: 1 species as recorded, 1 now (0 gained, 0 lost).",
+      "1 sighting: 1 unchanged, 0 changed, 0 ambiguous.",
+      "Range names in no revision: 1 (see report.txt).",
+    ]
+    expect read_file("out/report.txt") is some(text)
+      and text.ends_with("Alberta\n\nRange names in no revision (1)\n  line 5: Pacifc Wren\n")
+  })
+}
+
+test "a range name is taken whole, and is reported even if it was seen" with scenarios {
+  sightings = "1999-01-09,Winter Wren,US/Oregon\n2015-05-09,Merlin,US/Maine"
+  range_rows = """
+    winter wren,US/Maine
+    Pacific Wren (pacificus),US/Oregon
+    Gray Jay,Canada
+    Canada Jay,Canada
+    Merlin,US
+    """
+  with_tool(() => {
+    expect printed_for(sightings, wren_revisions, range_rows) == [
+      "Life list: 2 species as recorded, 1 now (0 gained, 1 lost).",
+      "2 sightings: 1 unchanged, 0 changed, 1 ambiguous.",
+      "Range names in no revision: 2 (see report.txt).",
+    ]
+    expect read_file("out/report.txt") is some(text)
+      and text.ends_with("(2)\n  line 3: Pacific Wren (pacificus)\n  line 6: Merlin\n")
+  })
+}
+
+test "unused range names are counted in plain digits, and can't forge a line" with scenarios {
+  range_rows = List.filled_by(999, at => "Bird {at},US\n").join("") + "\n\" Jay\nFake \",US"
+  with_tool(() => {
+    expect printed_for("", wren_revisions, range_rows).last()
+      == "Range names in no revision: 1000 (see report.txt)."
+    expect read_file("out/report.txt") is some(text)
+      and text.contains("\nRange names in no revision (1000)\n  line 2: Bird 0\n")
+      and text.ends_with("  line 1000: Bird 998\n  line 1002: Jay\u{fffd}Fake\n")
+  })
+}
+
 test "mistakes are listed, and nothing is written" with scenarios {
   with_tool(() => {
     write_file("seen.csv", "{seen}\u{1b}May,Wren,US\n2001-05-01,,US\n")
