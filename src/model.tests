@@ -116,10 +116,17 @@ fn World.of(drawn: [Row], homes: [Home], sightings: [Seen]) -> World {
   }
 }
 
+fn World.is_revised(self, bird: Bird) -> Bool {
+  @table.any(row => row.one == bird or row.many.has(bird))
+}
+
 // The species that a sighting was recorded as.
 fn World.recorded(self, seen: Seen) -> Bird {
-  is_revised = @table.any(row => row.one is :dune or row.many.has(:dune))
-  if seen.bird is :dune and (seen.has_aside() or not is_revised) { :cliff } else { seen.bird }
+  if seen.bird is :dune and (seen.has_aside() or not @is_revised(:dune)) {
+    :cliff
+  } else {
+    seen.bird
+  }
 }
 
 fn World.loses_brackets(self, seen: Seen) -> Bool {
@@ -350,7 +357,7 @@ fn World.report_lines(self) -> List<Text> {
     }
   }
 
-  lines + @uncertain_lines(after) + @life_list_lines(after)
+  lines + @uncertain_lines(after) + @life_list_lines(after) + @unused_range_lines()
 }
 
 fn World.uncertain_lines(self, life_list: [Bird]) -> List<Text> {
@@ -397,6 +404,16 @@ fn World.life_list_lines(self, life_list: [Bird]) -> List<Text> {
       else panic("a bird on the list was seen")
     copy "  {@shown(bird).pad_end(width)}  {first.year}-07-01  {first.place()}".trim_end()
   })
+}
+
+fn World.unused_range_lines(self) -> List<Text> {
+  var lines = List<Text>()
+  for at, home in @homes {
+    if @is_revised(home.bird) or @homes[..at].any(earlier => earlier.bird == home.bird) { continue }
+    lines.push("  line {at + 2}: {home.typing.spell(home.bird.label).trim()}")
+  }
+
+  if lines.is_empty() { [] } else { ["", "Range names in no revision ({lines.size})"] + lines }
 }
 
 // With an aside, "gull sp." would be a new name that's taken whole, which other tests cover.
