@@ -8,7 +8,6 @@
 - **Can a lump's range settle an earlier split, if the lump kept a name and its other parent has no rows?** Only against that name: the other parent could account for any of the range, so a sighting inside it stays ambiguous.
 - **If a lump is split again into exactly its parents' old names, are they the same species as before?** For ranges, yes: an earlier split uses the ranges that they have now. If the line between them has moved, that can settle a sighting wrongly. A lumped name that comes back in any other way is taken for another bird.
 - **Is a rename or split into a name that no earlier revision mentions a new species?** Yes, even if the sightings already use that name. If it really joins an existing species, that species' whole range can settle an earlier split wrongly. Writing the join as a lump avoids that.
-- **Should a range row be refused if its species is in no revision or sighting?** It isn't, so that one table can serve many birders. A misspelled row is silently lost, and the other candidate may then be picked there.
 - **Should a run refuse to replace results that I've edited by hand?** It doesn't: edits below a file's first line are lost without warning.
 
 ## Rules that must always hold
@@ -20,6 +19,7 @@
 6. The report adds up: what I had, plus what I gained, less what I lost, is what I have.
 7. My own files are never overwritten, and a mistake in one of them writes nothing.
 8. Unless its name is taken whole, my sighting gets the same candidates, and gives the same life list, as it would without its bracketed parts.
+9. Every name in my range table is either in a revision or reported to me.
 
 ## Other rules
 - Names and places match regardless of case, extra spaces and the curl of an apostrophe or ʻokina. Accents and hyphens count. A changed name is spelled as it first appears in the revisions.

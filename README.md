@@ -34,7 +34,9 @@ A place is a path from wide to narrow, such as `US/Oregon/Sauvie Island`, with a
 like. A species occurs at a location if either the location or one of its regions is inside the
 other. So a sighting in plain `US` is checked against every region in the US. A species is taken to
 be absent wherever its rows don't reach, so a missing or misspelled row can settle a sighting
-wrongly.
+wrongly. If the range table has names that are in no revision's `from` or `to`, the run tells you
+how many, as in `Range names in no revision: 1 (see report.txt).`, and carries on. A range name is
+always taken whole, brackets and all.
 
 If a lump keeps one species' name, list the ranges of the others in it too. Where one of them
 occurs, or if its range is missing, the lump's rows can't show that the first species was there, and
@@ -57,6 +59,7 @@ if any part marks it as not one species, as in "hawk (Buteo sp.)", "Merlin?" or 
   brackets and all. `original_species` always has all that you wrote.
 - **report.txt** lists the species gained, lost and left uncertain, and then your new life list.
   It names the species alone, except that an uncertain sighting's own line keeps your brackets.
+  If any range names are in no revision, it ends with the line of each one's first row.
 
 The `--out` folder is replaced whole, so it has to be new, empty or an earlier run's. Edits to the
 results are lost, so make corrections in your sightings file. The exit code is 1 for mistakes in a
@@ -81,6 +84,8 @@ Proved, for every run that gets as far as saving. The proofs rely on the CSV lib
   gains and losses are exactly its differences from the species as recorded, each counted once.
 - The report's first two lines give those counts, and they add up, both for species and sightings.
   They come from the same migration as the checklists.
+- Of the names that were read from your range table, exactly those in no revision are handed to the
+  report, and the warning gives their number. That the report lists them is only tested.
 - Nothing is saved until the inputs have been read and the `--out` folder has passed its check.
 
 Only tested, by examples and in part against a slow model of both output files:

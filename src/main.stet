@@ -12,6 +12,7 @@ import ./report
 import ./revision_table
 import ./revisions
 import ./sheet { Rejected }
+import ./splits { Species }
 
 // Updates a birder's checklists for species that were split, lumped or renamed.
 data Options {
@@ -64,13 +65,14 @@ fn prepare(options: Options) -> Results {
     any revision_table.read(_, _) returned listed {
       any ranges.read(_, _) returned regions {
         any checklists.read(_, _, _) returned recorded {
-          migrated = migration.migrate(ranges.attach(listed, regions), recorded.sightings)
+          migrated = migration.migrate(ranges.attach(listed, regions.ranges), recorded.sightings)
+          written = report.write(migrated, regions.unused(revisions.names_in(listed)))
           result.files.size == 2
             and result.files[0].name == "checklists.csv"
             and result.files[0].contents == checklists.write(recorded.layout, migrated)
             and result.files[1].name == "report.txt"
-            and result.files[1].contents == report.write(migrated).text
-            and result.summary == report.write(migrated).summary
+            and result.files[1].contents == written.text
+            and result.summary == written.summary + written.warning
         }
       }
     }
@@ -89,6 +91,19 @@ fn prepare(options: Options) -> Results {
     }
   }
 
+  // The harm: no name in my range table goes unused without being handed to the report.
+  claim before report.write(_, reported) {
+    any revision_table.read(_, _) returned listed {
+      any ranges.read(_, _) returned regions {
+        every species: Species {
+          reported.has(species)
+            == (regions.ranges.has(species)
+              and not any each in listed { each.revises(species) or each.makes(species) })
+        }
+      }
+    }
+  }
+
   // The tables come first, so that their spellings are the ones that are shown.
   var spellings = Spellings.new()
   listed = load(options.revisions, text => revision_table.read(text, edit spellings))
@@ -96,11 +111,12 @@ fn prepare(options: Options) -> Results {
   revised = revisions.names_in(listed)
   recorded = load(options.sightings, text => checklists.read(text, revised, edit spellings))
 
-  migrated = migration.migrate(ranges.attach(listed, regions), recorded.sightings)
+  unused_ranges = regions.unused(revised)
+  migrated = migration.migrate(ranges.attach(listed, regions.ranges), recorded.sightings)
   prove migrated.map(each => each.sighting) == recorded.sightings
-  written = report.write(migrated)
+  written = report.write(migrated, unused_ranges)
   Results {
-    summary: written.summary,
+    summary: written.summary + written.warning,
     files: [
       OutputFile { name: "checklists.csv", contents: checklists.write(recorded.layout, migrated) },
       OutputFile { name: "report.txt", contents: written.text },

@@ -456,9 +456,10 @@ fn World.run(self) -> (Text, report.Report) {
   var spellings = names.Spellings.new()
   listed = revision_table.read(changes, edit spellings)
   regions = ranges.read(homes, edit spellings)
-  recorded = checklists.read(seen, revisions.names_in(listed), edit spellings)
-  migrated = migration.migrate(ranges.attach(listed, regions), recorded.sightings)
-  (checklists.write(recorded.layout, migrated), report.write(migrated))
+  revised = revisions.names_in(listed)
+  recorded = checklists.read(seen, revised, edit spellings)
+  migrated = migration.migrate(ranges.attach(listed, regions.ranges), recorded.sightings)
+  (checklists.write(recorded.layout, migrated), report.write(migrated, regions.unused(revised)))
 }
 
 test "the checklists and the report match the model" (
@@ -486,6 +487,9 @@ test "the checklists and the report match the model" (
   lines = world.report_lines()
   expect written.text == "{lines.join("\n")}\n"
   expect written.summary == "{lines[..2].join("\n")}\n"
+  unused = Set.of(homes.map(home => home.bird)).count(bird => not world.is_revised(bird))
+  warning = "Range names in no revision: {unused} (see report.txt).\n"
+  expect written.warning == if unused == 0 { "" } else { warning }
   expect checklists.looks_written(text) and report.looks_written(written.text)
 }
 

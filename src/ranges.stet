@@ -8,7 +8,17 @@ import ./splits { Area, Range, Species, may_occur, occurs, range_of }
 // A species that isn't here has an unknown range.
 pub type Ranges = Map<Species, Set<Area>>
 
-pub fn read(text: Str, edit spellings: Spellings) -> Ranges {
+// `first_lines` has the line of each name's first row, in order.
+pub data RangeTable { ranges: Ranges, first_lines: FirstLines }
+pub type FirstLines = Map<Species, Size>
+
+pub fn read(text: Str, edit spellings: Spellings) -> RangeTable {
+  claim if succeeds {
+    every species: Species {
+      result.first_lines.has(species) == result.ranges.has(species)
+    }
+  }
+
   var table = sheet.open(text, ["species", "region"])
   rows = table.read_rows(row => {
     // Read as one name, a list would be a place where no bird is ever seen, or an unknown species.
@@ -16,12 +26,27 @@ pub fn read(text: Str, edit spellings: Spellings) -> Ranges {
       fail row.mistake("write one species and one region on each row, with no ;")
     }
 
-    (spellings.species(row.required("species")), row.place("region"))
+    (spellings.species(row.required("species")), row.place("region"), row.line)
   })
 
-  var ranges = Ranges()
-  for (species, region) in rows { ranges.get_or_insert(species, Set()).add(Area { region }) }
-  ranges
+  var ranges = Ranges(), first_lines = FirstLines()
+  for (species, region, line) in rows {
+    ranges.get_or_insert(species, Set()).add(Area { region })
+    if not first_lines.has(species) { first_lines[species] = line }
+  }
+
+  RangeTable { ranges, first_lines }
+}
+
+// Returns the names that are in no revision, whose rows can't be used. They may be misspelled.
+pub fn RangeTable.unused(self, revised: Set<Species>) -> FirstLines {
+  claim every species: Species {
+    result.get(species) == if revised.has(species) { none } else { @first_lines.get(species) }
+  }
+
+  var unused = copy @first_lines
+  unused.retain((species, _) => not revised.has(species))
+  unused
 }
 
 spec fn is_same_but_for_ranges(first: Revision, second: Revision) -> Bool {

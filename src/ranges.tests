@@ -3,7 +3,7 @@ import ./splits { Verdict }
 
 fn read_rows(rows: Str) -> Ranges {
   var spellings = Spellings.new()
-  read("species,region\n{rows}", edit spellings)
+  read("species,region\n{rows}", edit spellings).ranges
 }
 
 // Returns the range that A is given in a split that comes before `later`.

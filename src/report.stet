@@ -4,10 +4,13 @@ import unicode
 import ./life_list { LifeLists }
 import ./migration { Migrated }
 import ./names
+import ./ranges { FirstLines }
 import ./reasons
 import ./splits { Species }
 
-pub data Report { summary: Text, text: Text }
+// The summary begins the text. The warning is printed after the summary, and is empty if there's
+// none.
+pub data Report { summary: Text, warning: Text, text: Text }
 
 type Group = List<read Migrated>
 
@@ -35,14 +38,20 @@ fn Index.of(sightings: [Migrated]) -> Index {
   index
 }
 
-pub fn write(sightings: [Migrated]) -> Report {
+pub fn write(sightings: [Migrated], unused_ranges: FirstLines) -> Report {
   claim result.summary == summarize(sightings, LifeLists.of(sightings))
   claim result.text.starts_with(result.summary)
+  claim result.warning
+    == if unused_ranges.is_empty() {
+      ""
+    } else {
+      "Range names in no revision: {unused_ranges.size} (see report.txt).\n"
+    }
 
   lists = LifeLists.of(sightings)
   index = Index.of(sightings)
   summary = summarize(sightings, lists)
-  sections = [
+  var sections: List<Text> = [
     section("Gained", lists.gained().map(species => gain(species, index.by_settled[species]))),
     section("Lost", lists.lost().map(species => loss(species, index.by_recorded[species]))),
     section("Left uncertain", index.by_candidates.keys()
@@ -51,7 +60,14 @@ pub fn write(sightings: [Migrated]) -> Report {
     section("Life list", first_sightings(lists, index)),
   ]
 
-  Report { summary, text: "{summary}\n{sections.join("\n")}" }
+  var warning = ""
+  if not unused_ranges.is_empty() {
+    title = "Range names in no revision"
+    warning = "{title}: {unused_ranges.size} (see report.txt).\n"
+    sections.push(section(title, unused_ranges.map((name, line) => ["line {line}: {name}"])))
+  }
+
+  Report { summary, warning, text: "{summary}\n{sections.join("\n")}" }
 }
 
 // Whether the text begins as a report does.

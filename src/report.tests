@@ -8,7 +8,7 @@ fn report_on(rows: Str) -> Text {
     lump("2020-07-01", ["A", "B"], "A"),
   ]
   recorded = checklists.read("date,species,location\n{rows}", Set(), edit spellings)
-  write(migration.migrate(revisions.map(each => Frozen.of(each)), recorded.sightings)).text
+  write(migration.migrate(revisions.map(each => Frozen.of(each)), recorded.sightings), Map()).text
 }
 
 test "the report lists what was gained, lost and left uncertain" {
