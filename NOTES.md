@@ -1,14 +1,7 @@
 # Notes
 
 ## Open questions about the spec
-- **Does a revision apply to a sighting made after it?** A split often keeps the old name for one of its species, so a name means what it meant on the sighting's date. An earlier revision applies only if it retired the name that the birder wrote. A revision does apply to a sighting made on its own date.
-- **Which candidates does an ambiguous sighting keep?** All of the split's species, even one that doesn't occur at its location. So if two of three occur there, lumping just those two doesn't settle it.
-- **Does a sighting count if it's ambiguous, but none of its candidates is on the list?** No, though the birder surely saw one of them. So a split can lower the life count.
-- **Is a species that the range table leaves out absent everywhere?** No, its range is unknown, and so location decides nothing in its split.
-- **Can a lump's range settle an earlier split, if the lump kept a name and its other parent has no rows?** Only against that name: the other parent could account for any of the range, so a sighting inside it stays ambiguous.
-- **If a lump is split again into exactly its parents' old names, are they the same species as before?** For ranges, yes: an earlier split uses the ranges that they have now. If the line between them has moved, that can settle a sighting wrongly. A lumped name that comes back in any other way is taken for another bird.
-- **Is a rename or split into a name that no earlier revision mentions a new species?** Yes, even if the sightings already use that name. If it really joins an existing species, that species' whole range can settle an earlier split wrongly. Writing the join as a lump avoids that.
-- **Should a run refuse to replace results that I've edited by hand?** It doesn't: edits below a file's first line are lost without warning.
+None.
 
 ## Rules that must always hold
 1. None of my sightings is dropped or duplicated.
@@ -28,10 +21,17 @@
 - A name that no revision mentions is kept and counted, so a misspelled one counts as its own species.
 - A name with `/`, `;`, `×` or `?`, or the word `sp`, `spp`, `x`, `hybrid` or `or`, isn't one species, whatever punctuation is around the word. It's marked ambiguous and never counts, unless a revision turns it into a species.
 - The count "as recorded" is of the distinct species in the sightings file. A rename is one loss and one gain, and a species is lost if all its sightings become ambiguous.
+- A name means what it meant on the sighting's date. An earlier revision applies only if it retired the name that the birder wrote. A revision does apply to a sighting made on its own date.
+- An ambiguous sighting keeps all of the split's species, even one that doesn't occur at its location. So if two of three occur there, lumping just those two doesn't settle it.
+- An ambiguous sighting doesn't count even if none of its candidates is on the list, so a split can lower the life count.
+- A species that the range table leaves out has an unknown range, and so location decides nothing in its split.
 - A later split acts on each of an ambiguous sighting's candidates separately, so location may narrow one of them while the others stay.
 - A lump forgets which parent a sighting was. If it's split again, only location can tell them apart.
 - The range table gives each name's latest range. In an earlier split, a species that was later split or renamed occurs wherever its products do, unless its name is gone for good and has rows of its own.
 - A lump's range isn't handed back to its parents. If it keeps a parent's name, or a later revision gives that name to another bird, the parent is known to have occurred only where the lump does and no other parent might, and to have been absent only where the lump is. Anywhere else, an earlier split that made it stays undecided. So list the other parents' ranges too.
+- If a lump kept a name and its other parent has no rows, its range can settle an earlier split only against that name. A sighting inside it stays ambiguous.
+- If a lump is split again into exactly its parents' old names, an earlier split uses the ranges that they have now. A lumped name that comes back in any other way is taken for another bird.
+- A rename or split into a name that no earlier revision mentions makes a new species, even if the sightings already use that name.
 - For ranges, a revision into a name that an earlier one left in use, such as renaming C as A, is a lump with that species.
 - A revision of a name that an earlier one retired is a mistake, unless the name has come back. So is a second row with the same date, `from` and `to`.
 - A sighting's location is one place. In `US/Oregon/Bend; US/Maine`, all that follows `US/Oregon` is taken to be inside it.
@@ -40,4 +40,5 @@
 - A sightings file that has one of the four added columns is refused, so the output can't be migrated again.
 - An ambiguous sighting's `species` is its candidates with ` / ` between them.
 - Cells are copied exactly, even one that a spreadsheet would take for a formula. The output is UTF-8, with LF and no byte-order mark.
+- A run replaces results that were edited by hand below their first lines, without warning.
 - `--out` can't be a link, and its parent folder has to exist. A folder is taken for an earlier run's if it holds just checklists.csv and report.txt, and each has the first line that a run gives it. The folder keeps its permissions, but its files get the default ones.

@@ -66,6 +66,14 @@ results are lost, so make corrections in your sightings file. The exit code is 1
 file, which are listed by line, 2 for a wrong option or a file that can't be read, and 3 if the
 results couldn't be saved.
 
+## Limits
+- A lump that's split back under its old names is taken to have its old boundary. If the line has
+  moved, that can settle a sighting wrongly.
+- A species that joins an existing one has to be written as a lump. Otherwise the existing one's
+  whole range can settle an earlier split wrongly.
+- "Mallard (Domestic type)" counts as Mallard, and "Red-tailed Hawk (calurus/alascensis)" doesn't
+  count. Nor does "Dark-eyed Junco (OR)", since `or` marks a guess.
+
 ## What's proved, and what's tested
 Proved, for every run that gets as far as saving. The proofs rely on the CSV library's own.
 - Each row of your sightings file that isn't blank is in checklists.csv once, in order, with its
