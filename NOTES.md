@@ -13,6 +13,9 @@ None.
 7. My own files are never overwritten, and a mistake in one of them writes nothing.
 8. Unless its name is taken whole, my sighting gets the same candidates, and gives the same life list, as it would without its bracketed parts.
 9. Every name in my range table is either in a revision or reported to me.
+10. My history adds up: the list before, changed by each entry in turn, is the list after. Without `--until`, that's exactly my life list.
+11. At no step of my history does a sighting count while it's ambiguous.
+12. The period only chooses entries: cut it in two, and the halves give the same entries as the whole.
 
 ## Other rules
 - Names and places match regardless of case, extra spaces and the curl of an apostrophe or ʻokina. Accents and hyphens count. A changed name is spelled as it first appears in the revisions.
@@ -36,6 +39,8 @@ None.
 - A revision of a name that an earlier one retired is a mistake, unless the name has come back. So is a second row with the same date, `from` and `to`.
 - A sighting's location is one place. In `US/Oregon/Bend; US/Maine`, all that follows `US/Oregon` is taken to be inside it.
 - A rename that changes only case or an apostrophe changes nothing, though it's given as a reason.
+- In the history, a name that isn't one species is ambiguous, as it is in the checklists. So a revision that turns it into a species adds to `N settled`, and one that does the reverse adds to `N uncertain`.
+- In the history, a revision is the kind that its row says. A rename into a species that's already on the list is `renames -1`.
 - Identical rows are separate sightings. A wholly blank row isn't one.
 - A sightings file that has one of the four added columns is refused, so the output can't be migrated again.
 - An ambiguous sighting's `species` is its candidates with ` / ` between them.
