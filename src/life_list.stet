@@ -3,11 +3,13 @@ import ./migration { Migrated }
 import ./names { is_one_species }
 import ./splits { Species }
 
-// Returns none if the sighting is ambiguous, whether a split or the birder left it so.
-pub fn settled_species(migrated: Migrated) -> read Species? {
-  candidates = migrated.outcome.candidates
+// Returns none if a sighting with these candidates is ambiguous, whether a split or the birder left
+// it so.
+pub fn settled_as(candidates: [Species]) -> Str? {
   if candidates.size == 1 and is_one_species(candidates[0]) { candidates[0] } else { none }
 }
+
+pub fn settled_species(migrated: Migrated) -> Str? { settled_as(migrated.outcome.candidates) }
 
 pub type Status = unchanged | changed | ambiguous
 
