@@ -4,13 +4,16 @@ import file_trees
 import io
 import printf
 import system
+import time { Date }
 import ./checklists
-import ./migration
+import ./history { History, Period }
+import ./migration { Migrated }
 import ./names { Spellings }
 import ./ranges
+import ./replay
 import ./report
 import ./revision_table
-import ./revisions
+import ./revisions { Revision }
 import ./sheet { Rejected }
 import ./splits { Species }
 
@@ -20,14 +23,20 @@ data Options {
   revisions: cli.File,  // CSV with the columns date, change, from, to and by_location
   ranges: cli.File,     // CSV with the columns species and region
   out: cli.File,        // a folder for the results alone, which each run replaces
+  since: Date?,         // show the life list's history from this day on
+  until: Date?,         // show the life list's history up to and including this day
 }
 
 Options is cli.Cli {
   sightings as "--sightings FILE",
   revisions as "--revisions FILE",
   ranges as "--ranges FILE",
-  out as "--out DIR"
+  out as "--out DIR",
+  since as "--since DATE",
+  until as "--until DATE"
 }
+
+fn Options.period(self) -> Period { Period { since: @since, until: @until } }
 
 // Why a run stopped, as lines for the user.
 data Failure { kind: FailureKind, lines: List<Text> }
@@ -51,6 +60,11 @@ fn load<T: Owned>(file: cli.File, parse: fn(Str) -> T fails Rejected) -> T {
   }
 }
 
+fn history_for(period: Period, table: [Frozen<Revision>], migrated: [Migrated]) -> History? {
+  if period.since is none and period.until is none { return none }
+  History.of(replay.entries(table, migrated), period)
+}
+
 fn prepare(options: Options) -> Results {
   claim before revision_table.read(given, _) {
     any io.read_text(path, _) returned text { path == options.revisions.path() and text == given }
@@ -65,14 +79,16 @@ fn prepare(options: Options) -> Results {
     any revision_table.read(_, _) returned listed {
       any ranges.read(_, _) returned regions {
         any checklists.read(_, _, _) returned recorded {
-          migrated = migration.migrate(ranges.attach(listed, regions.ranges), recorded.sightings)
-          written = report.write(migrated, regions.unused(revisions.names_in(listed)))
+          table = ranges.attach(listed, regions.ranges)
+          migrated = migration.migrate(table, recorded.sightings)
+          asked_for = history_for(options.period(), table, migrated)
+          written = report.write(migrated, regions.unused(revisions.names_in(listed)), asked_for)
           result.files.size == 2
             and result.files[0].name == "checklists.csv"
             and result.files[0].contents == checklists.write(recorded.layout, migrated)
             and result.files[1].name == "report.txt"
             and result.files[1].contents == written.text
-            and result.summary == written.summary + written.warning
+            and result.summary == written.summary + written.history + written.warning
         }
       }
     }
@@ -92,7 +108,7 @@ fn prepare(options: Options) -> Results {
   }
 
   // The harm: no name in my range table goes unused without being handed to the report.
-  claim before report.write(_, reported) {
+  claim before report.write(_, reported, _) {
     any revision_table.read(_, _) returned listed {
       any ranges.read(_, _) returned regions {
         every species: Species {
@@ -112,11 +128,12 @@ fn prepare(options: Options) -> Results {
   recorded = load(options.sightings, text => checklists.read(text, revised, edit spellings))
 
   unused_ranges = regions.unused(revised)
-  migrated = migration.migrate(ranges.attach(listed, regions.ranges), recorded.sightings)
+  table = ranges.attach(listed, regions.ranges)
+  migrated = migration.migrate(table, recorded.sightings)
   prove migrated.map(each => each.sighting) == recorded.sightings
-  written = report.write(migrated, unused_ranges)
+  written = report.write(migrated, unused_ranges, history_for(options.period(), table, migrated))
   Results {
-    summary: written.summary + written.warning,
+    summary: written.summary + written.history + written.warning,
     files: [
       OutputFile { name: "checklists.csv", contents: checklists.write(recorded.layout, migrated) },
       OutputFile { name: "report.txt", contents: written.text },
@@ -191,6 +208,10 @@ fn main() -> u8 {
   claim never uses files except [files.read, run]
 
   options = cli.read<Options>("lifelist") catch e { return cli.report(e) }
+  if options.period().is_backwards() {
+    return cli.report(cli.invalid("lifelist", "--since is after --until"))
+  }
+
   run(options) catch failure {
     for line in failure.lines {
       io.print_error("lifelist: {printf.replace_control_chars(line)}")

@@ -1,16 +1,18 @@
 // The report of species gained, lost and left uncertain.
 import printf
 import unicode
+import ./history { History }
 import ./life_list { LifeLists }
 import ./migration { Migrated }
 import ./names
 import ./ranges { FirstLines }
 import ./reasons
+import ./replay { Entry, Kind }
 import ./splits { Species }
 
-// The summary begins the text. The warning is printed after the summary, and is empty if there's
-// none.
-pub data Report { summary: Text, warning: Text, text: Text }
+// The summary begins the text. The history and then the warning are printed after it, and each is
+// empty if there's none.
+pub data Report { summary: Text, history: Text, warning: Text, text: Text }
 
 type Group = List<read Migrated>
 
@@ -38,7 +40,7 @@ fn Index.of(sightings: [Migrated]) -> Index {
   index
 }
 
-pub fn write(sightings: [Migrated], unused_ranges: FirstLines) -> Report {
+pub fn write(sightings: [Migrated], unused_ranges: FirstLines, history: History? = none) -> Report {
   claim result.summary == summarize(sightings, LifeLists.of(sightings))
   claim result.text.starts_with(result.summary)
   claim result.warning
@@ -67,7 +69,8 @@ pub fn write(sightings: [Migrated], unused_ranges: FirstLines) -> Report {
     sections.push(section(title, unused_ranges.map((name, line) => ["line {line}: {name}"])))
   }
 
-  Report { summary, warning, text: "{summary}\n{sections.join("\n")}" }
+  printed = if history is some(asked_for) { history_text(asked_for) } else { "" }
+  Report { summary, history: printed, warning, text: "{summary}\n{sections.join("\n")}" }
 }
 
 // Whether the text begins as a report does.
@@ -103,12 +106,50 @@ fn summarize(sightings: [Migrated], lists: LifeLists) -> Text {
 
 // Each entry is a list of lines.
 fn section(title: Str, entries: [List<Text>]) -> Text {
-  var text = "{title} ({entries.size})\n"
+  indented_below("{title} ({entries.size})", entries)
+}
+
+fn indented_below(heading: Str, entries: [List<Text>]) -> Text {
+  var text = "{heading}\n"
   for entry in entries {
     for line in entry { text.add("  {printf.replace_control_chars(line)}\n") }
   }
 
   text
+}
+
+table wording(kind: Kind) -> Str {
+  :sighting => "sighting on line"
+  :split    => "split of"
+  :lump     => "lump into"
+  :rename   => "rename of"
+}
+
+fn history_text(history: History) -> Text {
+  indented_below(history_heading(history), history.entries.map(entry => [entry_line(entry)]))
+}
+
+fn history_heading(history: History) -> Text {
+  var title = "History"
+  if history.period.since is some(day) { title.add(" since {day}") }
+  if history.period.until is some(day) { title.add(" until {day}") }
+
+  changes = Kind.all.map(kind => {
+    net = history.net_change(kind)
+    "{kind.name}s {if net < 0 { "" } else { "+" }}{net}"
+  })
+
+  sizes = "{history.before.size} species before, {history.after.size} after"
+  "{title}: {sizes} ({changes.join(", ")})."
+}
+
+fn entry_line(entry: Entry) -> Text {
+  effect = entry.effect
+  var parts = in_list_order(effect.added).map(species => "+{species}")
+    + in_list_order(effect.removed).map(species => "-{species}")
+  if not effect.uncertain.is_empty() { parts.push("{effect.uncertain.size} uncertain") }
+  if not effect.settled.is_empty() { parts.push("{effect.settled.size} settled") }
+  "{entry.date} {wording(entry.kind)} {entry.subject}: {parts.join("; ")} = {entry.count}"
 }
 
 fn gain(species: Species, group: Group) -> List<Text> {
@@ -156,14 +197,16 @@ fn prospect(candidates: [Species], lists: LifeLists) -> Text {
 }
 
 fn first_sightings(lists: LifeLists, index: Index) -> List<List<Text>> {
-  rows: List<List<Text>> = lists.after.keys()
-    .sorted_by(species => names.key(species))
-    .map(species => {
-      first = index.by_settled[species][0].sighting
-      [species, "{first.date}", first.source.location]
-    })
+  rows: List<List<Text>> = in_list_order(lists.after.keys()).map(species => {
+    first = index.by_settled[species][0].sighting
+    [species, "{first.date}", first.source.location]
+  })
 
   unicode.format_table(rows, []).lines().map(line => [copy line])
+}
+
+fn in_list_order(listed: [Species]) -> List<Species> {
+  listed.sorted_by(species => names.key(species))
 }
 
 fn count_of(sightings: Int) -> Text { sightings.with_noun("sighting", "sightings") }
