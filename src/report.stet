@@ -3,7 +3,7 @@ import printf
 import unicode
 import ./history { History }
 import ./life_list { LifeLists }
-import ./migration { Migrated }
+import ./migration { Migrated, Sighting }
 import ./names
 import ./ranges { FirstLines }
 import ./reasons
@@ -69,7 +69,12 @@ pub fn write(sightings: [Migrated], unused_ranges: FirstLines, history: History?
     sections.push(section(title, unused_ranges.map((name, line) => ["line {line}: {name}"])))
   }
 
-  printed = if history is some(asked_for) { history_text(asked_for) } else { "" }
+  var printed = ""
+  if history is some(asked_for) {
+    printed = history_text(asked_for)
+    sections = history_sections(asked_for, sightings) + sections
+  }
+
   Report { summary, history: printed, warning, text: "{summary}\n{sections.join("\n")}" }
 }
 
@@ -129,6 +134,20 @@ fn history_text(history: History) -> Text {
   indented_below(history_heading(history), history.entries.map(entry => [entry_line(entry)]))
 }
 
+fn history_sections(history: History, sightings: [Migrated]) -> List<Text> {
+  entries = history.entries.map(entry => {
+    [entry_line(entry)] + entry.effect.uncertain.map(at => sighting_line(sightings[at].sighting))
+  })
+
+  var sections: List<Text> = [indented_below(history_heading(history), entries)]
+  if history.period.until is some(day) {
+    listed = in_list_order(history.after.keys())
+    sections.push(section("Life list on {day}", listed.map(species => [species])))
+  }
+
+  sections
+}
+
 fn history_heading(history: History) -> Text {
   var title = "History"
   if history.period.since is some(day) { title.add(" since {day}") }
@@ -171,11 +190,7 @@ fn loss(species: Species, group: Group) -> List<Text> {
 fn doubt(candidates: [Species], group: Group, lists: LifeLists) -> List<Text> {
   var by_reasons = Map<List<Text>, List<Text>>()
   for migrated in group {
-    sighting = migrated.sighting
-    place = if sighting.location is none { "no location" } else { sighting.source.location[..] }
-    name = sighting.source.full_name else sighting.species
-    line = "  line {sighting.source.line}: {name}, {sighting.date}, {place}"
-    by_reasons.get_or_insert(reasons.explain(migrated), []).push(line)
+    by_reasons.get_or_insert(reasons.explain(migrated), []).push(sighting_line(migrated.sighting))
   }
 
   var lines: List<Text> = ["{reasons.join(candidates, "or")} ({prospect(candidates, lists)})"]
@@ -185,6 +200,12 @@ fn doubt(candidates: [Species], group: Group, lists: LifeLists) -> List<Text> {
   }
 
   lines
+}
+
+fn sighting_line(sighting: Sighting) -> Text {
+  place = if sighting.location is none { "no location" } else { sighting.source.location[..] }
+  name = sighting.source.full_name else sighting.species
+  "  line {sighting.source.line}: {name}, {sighting.date}, {place}"
 }
 
 // Says whether it's worth digging out the photographs.

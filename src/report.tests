@@ -1,14 +1,19 @@
 import ./checklists
-import ./helpers { daughter, lump, split }
+import ./helpers { daughter, day, lump, split }
+import ./history { Period }
 
-fn report_on(rows: Str) -> Text {
+fn report_on(rows: Str) -> Text { written_for(rows, none).text }
+
+fn written_for(rows: Str, period: Period?) -> Report {
   var spellings = names.Spellings.new()
   revisions = [
     split("2010-07-01", "Old", [daughter("West", ["w"]), daughter("East", ["e"])]),
     lump("2020-07-01", ["A", "B"], "A"),
   ]
   recorded = checklists.read("date,species,location\n{rows}", Set(), edit spellings)
-  write(migration.migrate(revisions.map(each => Frozen.of(each)), recorded.sightings), Map()).text
+  table = revisions.map(each => Frozen.of(each))
+  migrated = migration.migrate(table, recorded.sightings)
+  write(migrated, Map(), period.map(chosen => History.of(replay.entries(table, migrated), chosen)))
 }
 
 test "the report lists what was gained, lost and left uncertain" {
@@ -75,4 +80,43 @@ test "no sightings make an empty report" {
 
 test "a line break in a cell can't forge a line" {
   expect report_on("2001-01-01,\"Jay\nFake\",w").contains("Life list (1)\n  Jay\u{fffd}Fake ")
+}
+
+test "the history comes first, with the sightings made uncertain and the list as it ends" {
+  rows = """
+    2005-01-01,Old (male),x
+    2004-01-01,Old,
+    2003-01-01,Old,w
+    2003-01-01,jay,w
+    2007-01-01,B,
+    """
+  written = written_for(rows, Period { since: day("2010-01-01"), until: day("2015-12-31") })
+  sections = """
+    History since 2010-01-01 until 2015-12-31: 3 species before, 3 after (sightings +0, splits +0, lumps +0, renames +0).
+      2010-07-01 split of Old: +West; -Old; 2 uncertain = 3
+        line 2: Old (male), 2005-01-01, x
+        line 3: Old, 2004-01-01, no location
+
+    Life list on 2015-12-31 (3)
+      B
+      jay
+      West
+    """
+  expect written.text == report_on(rows).replace("\nGained", "\n{sections}\n\nGained")
+  expect written.history.lines() == sections.lines()[..2]
+}
+
+test "without --until, the gains follow the history" {
+  written = written_for("2001-01-01,Jay,w", Period { since: day("2000-01-01"), until: none })
+  expect written.text.starts_with("{written.summary}\n{written.history}\nGained (0)\n")
+}
+
+test "the history's numbers are plain digits, and a name can't forge a line in it" {
+  rows = List.filled_by(1000, at => "2001-01-01,Bird {at},w\n2001-01-01,Old,x\n").join("")
+    + "2011-01-01,\"Jay\nFake\",w"
+  expect written_for(rows, Period { since: day("2002-01-01"), until: none }).history.lines() == [
+    "History since 2002-01-01: 1001 species before, 1001 after (sightings +1, splits -1, lumps +0, renames +0).",
+    "  2010-07-01 split of Old: -Old; 1000 uncertain = 1000",
+    "  2011-01-01 sighting on line 2002: +Jay\u{fffd}Fake = 1001",
+  ]
 }
