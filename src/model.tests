@@ -2,9 +2,12 @@
 // time by recursion, and shares no code with the program.
 import csv
 import ./checklists
+import ./helpers { day }
+import ./history { History, Period }
 import ./migration
 import ./names
 import ./ranges
+import ./replay
 import ./report
 import ./revision_table
 import ./revisions
@@ -256,25 +259,27 @@ fn World.list(self, birds: [Bird], conjunction: Str = "and") -> Text {
   text
 }
 
-// Every way that the bird could go through row `at` and all that follow it.
-fn World.fates(self, bird: Bird, area: Area?, at: Int) -> List<Fate> {
-  row = @rows.get(at) else return [Fate { bird, rows: [] }]
-  if not row.sources().has(bird) { return @fates(bird, area, at + 1) }
+// Every way that the bird could go through the rows from `at` up to `end`.
+fn World.fates(self, bird: Bird, area: Area?, at: Int, end: Int) -> List<Fate> {
+  row = @rows[..end].get(at) else return [Fate { bird, rows: [] }]
+  if not row.sources().has(bird) { return @fates(bird, area, at + 1, end) }
 
   next = if row.is_split { @verdict(area, at).0 } else { row.targets() }
   next
-    .flat_map(target => @fates(target, area, at + 1))
+    .flat_map(target => @fates(target, area, at + 1, end))
     .map(fate => Fate { bird: fate.bird, rows: [at] + fate.rows })
 }
 
-fn World.fates_of(self, seen: Seen) -> List<Fate> {
+fn World.fates_of(self, seen: Seen) -> List<Fate> { @fates_up_to(seen, @rows.size) }
+
+fn World.fates_up_to(self, seen: Seen, end: Int) -> List<Fate> {
   var first = 0
   for at, row in @rows {
     if row.year >= (seen.named_in else seen.year) { break }
     if row.targets().has(@recorded(seen)) { first = at + 1 }
   }
 
-  @fates(@recorded(seen), seen.area, first)
+  @fates(@recorded(seen), seen.area, first, end)
 }
 
 fn World.candidates(self, seen: Seen) -> List<Bird> {
@@ -360,14 +365,25 @@ fn World.report_lines(self) -> List<Text> {
   lines + @uncertain_lines(after) + @life_list_lines(after) + @unused_range_lines()
 }
 
-fn World.uncertain_lines(self, life_list: [Bird]) -> List<Text> {
+// Each sighting, after its line in the file.
+fn World.numbered(self) -> List<(Int, Seen)> {
   var numbered = List<(Int, Seen)>(), line = 1
   for seen in @sightings {
     line += if seen.is_after_blank { 2 } else { 1 }
-    if @settled(seen) is none { numbered.push((line, seen)) }
+    numbered.push((line, seen))
   }
 
-  numbered.sort_by(each => each.1.year)
+  numbered
+}
+
+fn World.own_line(self, number: Int, seen: Seen) -> Text {
+  place = if seen.area is none { "no location" } else { seen.place() }
+  name = if @loses_brackets(seen) { copy seen.name().trim() } else { @shown(seen.bird) }
+  "    line {number}: {name}, {seen.year}-07-01, {place}"
+}
+
+fn World.uncertain_lines(self, life_list: [Bird]) -> List<Text> {
+  numbered = @numbered().filter(each => @settled(each.1) is none).sorted_by(each => each.1.year)
   groups = grouped(numbered.map(each => (@candidates(each.1), each)))
   var lines: List<Text> = ["", "Left uncertain ({groups.size})"]
   for candidates in groups.keys().sorted_by(birds => birds.map(bird => @shown(bird))) {
@@ -384,12 +400,7 @@ fn World.uncertain_lines(self, life_list: [Bird]) -> List<Text> {
 
     lines.push("  {@list(candidates, "or")} ({prospect})")
     for reasons, group in grouped(groups[candidates].map(each => (@reasons(each.1), each))) {
-      for (number, seen) in group {
-        place = if seen.area is none { "no location" } else { seen.place() }
-        name = if @loses_brackets(seen) { copy seen.name().trim() } else { @shown(seen.bird) }
-        lines.push("    line {number}: {name}, {seen.year}-07-01, {place}")
-      }
-
+      for (number, seen) in group { lines.push(@own_line(number, seen)) }
       for reason in reasons { lines.push("      {reason}") }
     }
   }
@@ -414,6 +425,85 @@ fn World.unused_range_lines(self) -> List<Text> {
   }
 
   if lines.is_empty() { [] } else { ["", "Range names in no revision ({lines.size})"] + lines }
+}
+
+// One step of the history. `standing` has what each sighting counts as after it, if anything.
+data Step { year: Int, title: Text, standing: List<Bird?> }
+
+// Follows every sighting that has joined afresh at each revision. The first step is the empty list.
+fn World.steps(self) -> List<Step> {
+  var standing: List<Bird?> = @sightings.map(_ => none), joined = List<Int>(), acted = 0
+  var steps: List<Step> = [Step { year: 1999, title: "", standing }]
+  for year in 2000..=2003 {
+    for at, (line, seen) in @numbered() {
+      if max(seen.year, seen.named_in else seen.year) != year { continue }
+      joined.push(at)
+      standing[at] = @settled_by(seen, acted)
+      steps.push(Step { year, title: "sighting on line {line}", standing })
+    }
+
+    for row in @rows.filter(each => each.year == year) {
+      acted += 1
+      for at in joined { standing[at] = @settled_by(@sightings[at], acted) }
+      steps.push(Step { year, title: @title(row), standing })
+    }
+  }
+
+  steps
+}
+
+fn World.settled_by(self, seen: Seen, end: Int) -> Bird? {
+  [bird] = Set.of(@fates_up_to(seen, end).map(fate => fate.bird)).keys() else return none
+  if bird is :gull { none } else { bird }
+}
+
+fn World.title(self, row: Row) -> Text {
+  if row.is_split { return "split of {@shown(row.one)}" }
+  if row.many is [renamed] { "rename of {@shown(renamed)}" } else { "lump into {@shown(row.one)}" }
+}
+
+fn Step.list(self) -> List<Bird> { Bird.all.filter(bird => @standing.has(bird)) }
+
+// A step's entry and the sightings below it, or nothing if it has none.
+fn World.entry_lines(self, before: Step, step: Step) -> List<Text> {
+  var uncertain = List<Text>(), settled = 0
+  for at, (line, seen) in @numbered() {
+    match (before.standing[at], step.standing[at]) {
+      (some(_), none) => uncertain.push(@own_line(line, seen))
+      (none, some(_)) if not step.title.starts_with("sighting") => settled += 1
+      else => {}
+    }
+  }
+
+  (had, have) = (before.list(), step.list())
+  var parts = have.filter(bird => not had.has(bird)).map(bird => "+{@shown(bird)}")
+    + had.filter(bird => not have.has(bird)).map(bird => "-{@shown(bird)}")
+  if uncertain.size > 0 { parts.push("{uncertain.size} uncertain") }
+  if settled > 0 { parts.push("{settled} settled") }
+  if parts.is_empty() { return [] }
+  ["  {step.year}-07-01 {step.title}: {parts.join("; ")} = {have.size}"] + uncertain
+}
+
+// The history's section, and then the list as it ends if there's an `until`.
+fn World.history_lines(self, since: Year?, until: Year?) -> (List<Text>, List<Text>) {
+  steps = @steps()
+  first = steps.count(step => step.year < (since else 2000))
+  end = steps.count(step => step.year <= (until else 2003))
+  chosen = List.filled_by(end - first, at => (steps[first + at - 1], steps[first + at]))
+  changes = ["sighting", "split", "lump", "rename"].map(kind => {
+    net = chosen
+      .filter(((_, step)) => step.title.starts_with(kind))
+      .sum(((before, step)) => step.list().size - before.list().size)
+    "{kind}s {if net < 0 { "-" } else { "+" }}{net.abs()}"
+  })
+
+  ends = (since.map(year => " since {year}-07-01") else "")
+    + (until.map(year => " until {year}-07-01") else "")
+  (had, have) = (steps[first - 1].list(), steps[end - 1].list())
+  heading = "History{ends}: {had.size} species before, {have.size} after ({changes.join(", ")})."
+  lines = [heading] + chosen.flat_map(((before, step)) => @entry_lines(before, step))
+  last = until else return (lines, [])
+  (lines, ["", "Life list on {last}-07-01 ({have.size})"] + have.map(bird => "  {@shown(bird)}"))
 }
 
 // With an aside, "gull sp." would be a new name that's taken whole, which other tests cover.
@@ -448,7 +538,7 @@ fn revisions_file(table: [Row]) -> Text {
   "date,change,from,to,by_location\n" + table.map(row => row.line()).join("")
 }
 
-fn World.run(self) -> (Text, report.Report) {
+fn World.run(self, period: Period? = none) -> (Text, report.Report) {
   changes = revisions_file(@table)
   homes = "species,region\n" + @homes.map(home => home.line()).join("")
   seen = "date,species,location,named_on\n" + @sightings.map(each => each.lines()).join("")
@@ -458,8 +548,11 @@ fn World.run(self) -> (Text, report.Report) {
   regions = ranges.read(homes, edit spellings)
   revised = revisions.names_in(listed)
   recorded = checklists.read(seen, revised, edit spellings)
-  migrated = migration.migrate(ranges.attach(listed, regions.ranges), recorded.sightings)
-  (checklists.write(recorded.layout, migrated), report.write(migrated, regions.unused(revised)))
+  table = ranges.attach(listed, regions.ranges)
+  migrated = migration.migrate(table, recorded.sightings)
+  asked_for = period.map(chosen => History.of(replay.entries(table, migrated), chosen))
+  written = report.write(migrated, regions.unused(revised), asked_for)
+  (checklists.write(recorded.layout, migrated), written)
 }
 
 test "the checklists and the report match the model" (
@@ -491,6 +584,47 @@ test "the checklists and the report match the model" (
   warning = "Range names in no revision: {unused} (see report.txt).\n"
   expect written.warning == if unused == 0 { "" } else { warning }
   expect checklists.looks_written(text) and report.looks_written(written.text)
+}
+
+test "so does the history of any period, which leaves all the rest as it was" (
+  drawn: [Row; 8],
+  homes: [Home; 9],
+  sightings: List<Seen>,
+  one_end: Year?,
+  other_end: Year?,
+) {
+  is_backwards = (one_end else 2000) > (other_end else 2003)
+  (since, until) = if is_backwards { (other_end, one_end) } else { (one_end, other_end) }
+  world = World.of(drawn, homes, sightings)
+  (ordinary_text, ordinary) = world.run()
+  (text, written) = world.run(Period {
+    since: since.map(year => day("{year}-07-01")),
+    until: until.map(year => day("{year}-07-01")),
+  })
+
+  (section, list_on) = world.history_lines(since, until)
+  rest = ordinary.text.trim_prefix(ordinary.summary)
+  expect written.text == "{ordinary.summary}\n{(section + list_on).join("\n")}\n{rest}"
+  expect written.history == "{section.filter(line => not line.starts_with("    ")).join("\n")}\n"
+  expect text == ordinary_text
+  expect written.summary == ordinary.summary and written.warning == ordinary.warning
+  expect report.looks_written(written.text)
+}
+
+test "the halves of a period have the same entries as the whole" (
+  drawn: [Row; 8],
+  homes: [Home; 9],
+  sightings: List<Seen>,
+  cut: Year,
+) {
+  world = World.of(drawn, homes, sightings)
+  periods = [
+    Period { since: none, until: day("{cut}-07-01") },
+    Period { since: day("{cut}-07-02"), until: none },
+    Period { since: day("0001-01-01"), until: day("9999-12-31") },
+  ]
+  entries = periods.map(period => world.run(period).1.history.lines()[1..].map(line => copy line))
+  expect entries[0] + entries[1] == entries[2]
 }
 
 test "a table is refused if any revision is in it twice, wherever and however it's written" (
