@@ -28,3 +28,15 @@ grep -qF 'Life list: 11000 species as recorded, 13000 now (5000 gained, 3000 los
 # Every sighting is there once, in its place, with its original name.
 tail -n +2 sightings.csv > expected
 awk -F, 'NR > 1 { print $1 "," $4 "," $3 }' results/checklists.csv | cmp - expected
+
+# Their whole history ends at the life list, and changes nothing else.
+start=$(date +%s)
+"$PROGRAM" --sightings sightings.csv --revisions revisions.csv --ranges ranges.csv --out history \
+  --until 9999-12-31 > printed
+echo "With their history they took $(( $(date +%s) - start )) s"
+
+grep -qF 'History until 9999-12-31: 0 species before, 13000 after (' printed
+cmp results/checklists.csv history/checklists.csv
+sed '/^History /,/^$/d; /^Life list on /,/^$/d' history/report.txt | cmp - results/report.txt
+awk '/^Life list \(/, /^$/ { if (/^  /) print "  " $1, $2 }' results/report.txt > expected
+awk '/^Life list on /, /^$/ { if (/^  /) print }' history/report.txt | cmp - expected
