@@ -66,7 +66,29 @@ results are lost, so make corrections in your sightings file. The exit code is 1
 file, which are listed by line, 2 for a wrong option or a file that can't be read, and 3 if the
 results couldn't be saved.
 
+## Your list's history
+`--since DATE`, `--until DATE` or both show what each sighting and revision did to your list in that
+period. It includes both days, and a missing end is open. Add `--since 2017-01-01` to the command
+above, and it also prints:
+
+    History since 2017-01-01: 8 species before, 8 after (sightings +0, splits +0, lumps +0, renames +0).
+      2017-07-01 lump into Iceland Gull: -Thayer's Gull = 7
+      2018-07-01 rename of Gray Jay: +Canada Jay; -Gray Jay = 7
+      2023-07-01 lump into Western Flycatcher: +Western Flycatcher; 1 settled = 8
+
+Your list starts empty. Each day, that day's sightings join in order of line, and then its revisions
+act one at a time, with the verdicts of an ordinary run. Those of earlier days have already acted
+when a sighting joins, so a Gray Jay written in 2020 joins as Canada Jay.
+
+An entry has the species added and removed, the number of sightings that became uncertain or
+settled, and your count afterward. A sighting or a revision that did none of those is left out.
+
+In report.txt the history comes first, and each entry lists the sightings that it made uncertain.
+With `--until`, your life list on that day follows. All other results stay the same.
+
 ## Limits
+- Names are never worked backwards, so a sighting joins the history on the later of its `date` and
+  `named_on`. A bird that you saw in 1999 and named in 2021 isn't on your list for 2020.
 - A lump that's split back under its old names is taken to have its old boundary. If the line has
   moved, that can settle a sighting wrongly.
 - A species that joins an existing one has to be written as a lump. Otherwise the existing one's
@@ -106,6 +128,7 @@ Only tested, by examples and in part against a slow model of both output files:
   made-up histories whose true ranges are known. Just one step is proved: a share of a lump's range
   is no evidence where the others' given ranges could account for it.
 - The wording of a reason after its date, and the report below its first two lines.
+- The history.
 - That the check protects your own files, that the files are saved as they were prepared, and that a
   crash, a failing disk or a second run at the same time leaves one whole set of results.
 
