@@ -1,6 +1,7 @@
 // The part of the life list's history that's in a period.
 import time { Date }
-import ./replay { Entry, Kind }
+import ./replay { Entry, Kind, is_listed_after }
+import ./revisions { is_in_order }
 import ./splits { Species }
 
 // It includes both days, and a missing end is open.
@@ -11,25 +12,132 @@ pub fn Period.is_backwards(self) -> Bool { @since is some(first) and @ends_befor
 fn Period.starts_after(self, day: Date) -> Bool { @since is some(first) and day < first }
 fn Period.ends_before(self, day: Date) -> Bool { @until is some(last) and last < day }
 
+spec fn Period.has(self, day: Date) -> Bool {
+  (@since else day) <= day and day <= (@until else day)
+}
+
 // `before` and `after` are the life list as the period begins and ends.
 pub data History { period: Period, before: Set<Species>, entries: List<Entry>, after: Set<Species> }
 
 pub fn History.of(whole: [Entry], period: Period) -> History {
+  claim result.period == period
+  claim result.entries == whole.filter(entry => period.has(entry.date))
+  claim every species: Species {
+    result.before.has(species) == is_listed_after(
+      whole.filter(entry => entry.date < (period.since else entry.date)),
+      species,
+      false,
+    )
+  }
+
+  // The harm: nothing comes or goes without an entry that says so.
+  claim every species: Species {
+    result.after.has(species)
+      == is_listed_after(result.entries, species, result.before.has(species))
+  }
+
+  claim if period.until is none and is_in_order(whole.map(entry => entry.date)) {
+    every species: Species {
+      result.after.has(species) == is_listed_after(whole, species, false)
+    }
+  }
+
   earlier = whole.filter(entry => period.starts_after(entry.date))
   entries = whole.filter(
     entry => not period.starts_after(entry.date) and not period.ends_before(entry.date)
   )
+  prove entries == whole.filter(entry => period.has(entry.date))
+  prove every species: Species {
+    if period.until is none and is_in_order(whole.map(entry => entry.date)) {
+      is_listed_after(whole, species, false)
+        == is_listed_after(entries, species, is_listed_after(earlier, species, false))
+    }
+  } by {
+    resumes_at(whole, period, species)
+  }
+
   before = changed_by(Set(), earlier)
   History { period, before, entries, after: changed_by(before, entries) }
 }
 
+pub proof fn halves_make_the_whole(whole: [Entry], period: Period, last: Date, next: Date) {
+  require is_in_order(whole.map(entry => entry.date))
+  require period.has(last), period.has(next)
+  require last < next, not any day: Date { last < day and day < next }
+
+  spec first_half = History.of(whole, Period { ..period, until: last })
+  spec second_half = History.of(whole, Period { ..period, since: next })
+  claim first_half.entries + second_half.entries == History.of(whole, period).entries
+
+  adjoining_periods(
+    whole,
+    Period { ..period, until: last },
+    Period { ..period, since: next },
+    period,
+  )
+}
+
+proof fn adjoining_periods(whole: [Entry], first: Period, second: Period, both: Period) {
+  require is_in_order(whole.map(entry => entry.date))
+  require every day: Date { both.has(day) == (first.has(day) or second.has(day)) }
+  require every early: Date {
+    every late: Date {
+      if first.has(early) and second.has(late) { early < late }
+    }
+  }
+
+  claim whole.filter(entry => first.has(entry.date)) + whole.filter(entry => second.has(entry.date))
+    == whole.filter(entry => both.has(entry.date))
+
+  if whole.last() is some(last) {
+    adjoining_periods(whole[..whole.size - 1], first, second, both)
+    if first.has(last.date) {
+      prove every entry in whole { not second.has(entry.date) }
+      prove whole.filter(entry => second.has(entry.date)).is_empty()
+    }
+  }
+}
+
+proof fn resumes_at(whole: [Entry], period: Period, species: Species) {
+  require is_in_order(whole.map(entry => entry.date)), period.until is none
+
+  spec earlier = whole.filter(entry => period.starts_after(entry.date))
+  spec later = whole.filter(entry => period.has(entry.date))
+  claim is_listed_after(whole, species, false)
+    == is_listed_after(later, species, is_listed_after(earlier, species, false))
+
+  if whole.last() is some(last) {
+    resumes_at(whole[..whole.size - 1], period, species)
+    if period.starts_after(last.date) {
+      prove every entry in whole { not period.has(entry.date) }
+      prove later.is_empty()
+    }
+  }
+}
+
 fn changed_by(take list: Set<Species>, entries: [Entry]) -> Set<Species> {
-  for entry in entries {
-    for species in entry.effect.removed { list.swap_remove(species) }
+  claim every species: Species {
+    result.has(species) == is_listed_after(entries, species, (old list).has(species))
+  }
+
+  for at, entry in entries {
+    invariant every species: Species {
+      list.has(species) == is_listed_after(entries[..at], species, (old list).has(species))
+    }
+
+    remove_all(edit list, entry.effect.removed)
     list.extend(entry.effect.added)
   }
 
   list
+}
+
+fn remove_all(edit list: Set<Species>, removed: [Species]) {
+  claim every species: Species {
+    list.has(species) == ((old list).has(species) and not removed.has(species))
+  }
+
+  for species in removed { list.swap_remove(species) }
 }
 
 pub fn History.net_change(self, kind: Kind) -> Int {

@@ -22,6 +22,14 @@ pub data Effect {
 // Where a sighting is among all of them, which are in order of line.
 pub type Position = Size
 
+// Whether a species is on the list after each entry in turn has changed it.
+pub spec fn is_listed_after(history: [Entry], species: Species, was_listed: Bool) -> Bool {
+  last = history.last() else return was_listed
+  last.effect.added.has(species)
+    or (is_listed_after(history[..history.size - 1], species, was_listed)
+      and not last.effect.removed.has(species))
+}
+
 // The sightings that could be each species, so that a revision needn't look at the rest.
 type Holders = Map<Species, Set<Position>>
 
