@@ -4,6 +4,8 @@ import ./replay { Entry, Kind, is_listed_after }
 import ./revisions { is_in_order }
 import ./splits { Species }
 
+part proofs/history
+
 // It includes both days, and a missing end is open.
 pub data Period { since: Date?, until: Date? }
 
@@ -60,6 +62,7 @@ pub fn History.of(whole: [Entry], period: Period) -> History {
   History { period, before, entries, after: changed_by(before, entries) }
 }
 
+// The period only chooses entries. Here it's cut between the day `last` and the one after it.
 pub proof fn halves_make_the_whole(whole: [Entry], period: Period, last: Date, next: Date) {
   require is_in_order(whole.map(entry => entry.date))
   require period.has(last), period.has(next)
@@ -75,44 +78,6 @@ pub proof fn halves_make_the_whole(whole: [Entry], period: Period, last: Date, n
     Period { ..period, since: next },
     period,
   )
-}
-
-proof fn adjoining_periods(whole: [Entry], first: Period, second: Period, both: Period) {
-  require is_in_order(whole.map(entry => entry.date))
-  require every day: Date { both.has(day) == (first.has(day) or second.has(day)) }
-  require every early: Date {
-    every late: Date {
-      if first.has(early) and second.has(late) { early < late }
-    }
-  }
-
-  claim whole.filter(entry => first.has(entry.date)) + whole.filter(entry => second.has(entry.date))
-    == whole.filter(entry => both.has(entry.date))
-
-  if whole.last() is some(last) {
-    adjoining_periods(whole[..whole.size - 1], first, second, both)
-    if first.has(last.date) {
-      prove every entry in whole { not second.has(entry.date) }
-      prove whole.filter(entry => second.has(entry.date)).is_empty()
-    }
-  }
-}
-
-proof fn resumes_at(whole: [Entry], period: Period, species: Species) {
-  require is_in_order(whole.map(entry => entry.date)), period.until is none
-
-  spec earlier = whole.filter(entry => period.starts_after(entry.date))
-  spec later = whole.filter(entry => period.has(entry.date))
-  claim is_listed_after(whole, species, false)
-    == is_listed_after(later, species, is_listed_after(earlier, species, false))
-
-  if whole.last() is some(last) {
-    resumes_at(whole[..whole.size - 1], period, species)
-    if period.starts_after(last.date) {
-      prove every entry in whole { not period.has(entry.date) }
-      prove later.is_empty()
-    }
-  }
 }
 
 fn changed_by(take list: Set<Species>, entries: [Entry]) -> Set<Species> {

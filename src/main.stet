@@ -7,6 +7,7 @@ import system
 import time { Date }
 import ./checklists
 import ./history { History, Period }
+import ./life_list { LifeLists }
 import ./migration { Migrated }
 import ./names { Spellings }
 import ./ranges
@@ -61,6 +62,15 @@ fn load<T: Owned>(file: cli.File, parse: fn(Str) -> T fails Rejected) -> T {
 }
 
 fn history_for(period: Period, table: [Frozen<Revision>], migrated: [Migrated]) -> History? {
+  proved require revisions.is_in_order(table.map(revision => revision.date))
+  proved require every each in migrated { migration.is_migrated_by(table, each) }
+  claim (result is none) == (period.since is none and period.until is none)
+  claim if result is some(asked_for) and period.until is none {
+    every species: Species {
+      asked_for.after.has(species) == LifeLists.of(migrated).after.has(species)
+    }
+  }
+
   if period.since is none and period.until is none { return none }
   History.of(replay.entries(table, migrated), period)
 }

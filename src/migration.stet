@@ -4,6 +4,8 @@ import ./places { Place }
 import ./revisions { Revision, is_in_order, may_become }
 import ./splits { Species }
 
+part proofs/migration
+
 // `species` is the one that the birder named, in the sense that it had on `named_on`.
 pub data Sighting {
   species: Species,
@@ -135,6 +137,45 @@ fn outcome_for(revisions: [Frozen<Revision>], sighting: Sighting) -> Outcome {
   follow(revisions[first..], sighting.species, sighting.location)
 }
 
+// Whether these are all that a sighting could be, once the first `acted` revisions have been made.
+pub spec fn are_candidates_after(
+  revisions: [Frozen<Revision>],
+  acted: Int,
+  sighting: Sighting,
+  candidates: [Species],
+) -> Bool {
+  opaque
+  first = first_to_apply(revisions, sighting.species, sighting.named_on)
+  first <= acted <= revisions.size and every species: Species {
+    candidates.has(species)
+      == could_be(revisions[first..acted], sighting.location, sighting.species, species)
+  }
+}
+
+pub spec fn is_revised(
+  revision: Revision,
+  sighting: Sighting,
+  before: [Species],
+  after: [Species],
+) -> Bool {
+  every species: Species {
+    after.has(species)
+      == any candidate in before { may_become(revision, sighting.location, candidate, species) }
+  }
+}
+
+pub spec fn is_migrated_by(revisions: [Frozen<Revision>], migrated: Migrated) -> Bool {
+  opaque
+  sighting = migrated.sighting
+  applicable = revisions[first_to_apply(revisions, sighting.species, sighting.named_on)..]
+  migrated.outcome.applied == touching(applicable, sighting.location, sighting.species)
+    and migrated.outcome.candidates.all_distinct(candidate => candidate)
+    and every species: Species {
+      migrated.outcome.candidates.has(species)
+        == could_be(applicable, sighting.location, sighting.species, species)
+    }
+}
+
 pub fn migrate(revisions: [Frozen<Revision>], sightings: [Sighting]) -> List<Migrated> {
   proved require is_in_order(revisions.map(revision => revision.date))
   claim result.size == sightings.size
@@ -142,5 +183,21 @@ pub fn migrate(revisions: [Frozen<Revision>], sightings: [Sighting]) -> List<Mig
     migrated.sighting == sightings[at] and migrated.outcome == outcome_for(revisions, sightings[at])
   }
 
+  claim every migrated in result { is_migrated_by(revisions, migrated) }
+
   sightings.map(sighting => Migrated { sighting, outcome: outcome_for(revisions, sighting) })
+}
+
+spec fn dated_before(revisions: [Frozen<Revision>], day: Date) -> [Frozen<Revision>] {
+  revisions.filter(revision => revision.date < day)
+}
+
+// Whether these are all that a sighting's reasons from before `day` could lead to.
+pub spec fn are_candidates_on(migrated: Migrated, day: Date, candidates: [Species]) -> Bool {
+  opaque
+  earlier = dated_before(migrated.outcome.applied, day)
+  every species: Species {
+    candidates.has(species)
+      == could_be(earlier, migrated.sighting.location, migrated.sighting.species, species)
+  }
 }
