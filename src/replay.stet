@@ -27,6 +27,7 @@ pub type Position = Size
 
 // Whether the entry has just the differences between two lists, and the count of the second.
 spec fn Entry.describes(self, before: Set<Species>, after: Set<Species>) -> Bool {
+  opaque
   @count == after.size
     and after.size == before.size + @effect.added.size - @effect.removed.size
     and every species: Species {
@@ -180,6 +181,19 @@ fn joining_order(sightings: [Migrated]) -> List<Position> {
 
 // A step that had no effect has no entry.
 fn record(edit history: List<Entry>, take entry: Entry) {
+  spec step = old entry
+  spec latest = (old history).last()?.date
+  claim history.last()?.date == latest or history.last()?.date == step.date
+  claim every before: Set<Species> {
+    every after: Set<Species> {
+      if leads_to(old history, before)
+          and step.describes(before, after)
+          and (latest else step.date) <= step.date {
+        leads_to(history, after)
+      }
+    }
+  }
+
   if entry.effect != (Effect {}) { history.push(entry) }
 }
 
