@@ -116,6 +116,13 @@ Proved, for every run that gets as far as saving. The proofs rely on the CSV lib
   They come from the same migration as the checklists.
 - Of the names that were read from your range table, exactly those in no revision are handed to the
   report, and the warning gives their number. That the report lists them is only tested.
+- At every step of the history, your list is exactly the names of one species that are some joined
+  sighting's only candidate, by the revisions so far. Each entry has just the species that its step
+  added and removed, and the count afterward.
+- The list as a period begins, changed by each of its entries in turn, is the list as it ends.
+  Without `--until`, that's exactly your life list.
+- A period has exactly the whole history's entries of its days, so its two halves give the same
+  entries as it does.
 - Nothing is saved until the inputs have been read and the `--out` folder has passed its check.
 
 Only tested, by examples and in part against a slow model of both output files:
@@ -128,12 +135,14 @@ Only tested, by examples and in part against a slow model of both output files:
   made-up histories whose true ranges are known. Just one step is proved: a share of a lump's range
   is no evidence where the others' given ranges could account for it.
 - The wording of a reason after its date, and the report below its first two lines.
-- The history.
+- The day and the order in which sightings join the history, which sightings an entry says became
+  uncertain or settled, the heading's net changes, and all of the history's text.
+- That a wrong period is refused, and that a right one changes no other result.
 - That the check protects your own files, that the files are saved as they were prepared, and that a
   crash, a failing disk or a second run at the same time leaves one whole set of results.
 
 Checked as it runs: indexes and sums that aren't proved safe, which would stop the program.
 
-Time grows with sightings times revisions: 500,000 and 4,000 take about 15 seconds. Ranges may
-list thousands of places, such as counties, though a vague location is checked against each one
-in it.
+Time grows with sightings times revisions: 500,000 and 4,000 take about 15 seconds, and their
+whole history adds a second or two. Ranges may list thousands of places, such as counties, though a
+vague location is checked against each one in it.
