@@ -124,6 +124,11 @@ pub fn entries(revisions: [Frozen<Revision>], sightings: [Migrated]) -> List<Ent
     spec before = state
     if order.get(joined) is some(at)
         and (acted == revisions.size or joins_on(sightings[at].sighting) <= revisions[acted].date) {
+      // No sighting joins twice.
+      prove every turn in joined + 1..order.size {
+        order[turn] != at and order[turn] < sightings.size
+      }
+
       entry = state.join(at, sightings[at])
       proof migration.as_day_begins(
         revisions,
@@ -234,6 +239,10 @@ fn State.revise(edit self, revision: Revision, sightings: [Migrated]) -> Entry {
   claim @candidates.size == sightings.size
   claim every at, before in old @candidates {
     is_revised(revision, sightings[at].sighting, before, @candidates[at])
+  }
+
+  claim every at, before in old @candidates {
+    if before.is_empty() { @candidates[at].is_empty() }
   }
 
   claim result.date == revision.date
