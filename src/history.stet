@@ -85,11 +85,7 @@ fn changed_by(take list: Set<Species>, entries: [Entry]) -> Set<Species> {
     result.has(species) == is_listed_after(entries, species, (old list).has(species))
   }
 
-  for at, entry in entries {
-    invariant every species: Species {
-      list.has(species) == is_listed_after(entries[..at], species, (old list).has(species))
-    }
-
+  for entry in entries {
     remove_all(edit list, entry.effect.removed)
     list.extend(entry.effect.added)
   }

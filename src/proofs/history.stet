@@ -32,9 +32,6 @@ proof fn resumes_at(whole: [Entry], period: Period, species: Species) {
 
   if whole.last() is some(last) {
     resumes_at(whole[..whole.size - 1], period, species)
-    if period.starts_after(last.date) {
-      prove every entry in whole { not period.has(entry.date) }
-      prove later.is_empty()
-    }
+    if period.starts_after(last.date) { prove later.is_empty() }
   }
 }

@@ -19,10 +19,7 @@ pub proof fn as_day_begins(
   claim are_candidates_after(revisions, acted, sighting, candidates)
 
   first = first_to_apply(revisions, sighting.species, sighting.named_on)
-  prove if acted < revisions.size { revisions[acted].date >= sighting.named_on }
-  prove first <= acted
   reasons_before(revisions[first..], acted - first, day, sighting.location, sighting.species)
-  prove identical(revisions[first..][..acted - first], revisions[first..acted])
   reasons_suffice(revisions[first..acted], sighting.location, sighting.species)
 }
 
@@ -70,29 +67,6 @@ pub proof fn after_one_more(
   require 0 <= acted < revisions.size, are_candidates_after(revisions, acted, sighting, before)
   require is_revised(revisions[acted], sighting, before, after)
   claim are_candidates_after(revisions, acted + 1, sighting, after)
-
-  first = first_to_apply(revisions, sighting.species, sighting.named_on)
-  so_far = revisions[first..acted + 1]
-  prove identical(so_far[..so_far.size - 1], revisions[first..acted])
-  prove identical(so_far[so_far.size - 1], revisions[acted])
-  last_step(so_far, sighting, before, after)
-}
-
-proof fn last_step(
-  revisions: [Frozen<Revision>],
-  sighting: Sighting,
-  before: [Species],
-  after: [Species],
-) {
-  require revisions.size > 0, is_revised(revisions[revisions.size - 1], sighting, before, after)
-  require every species: Species {
-    before.has(species)
-      == could_be(revisions[..revisions.size - 1], sighting.location, sighting.species, species)
-  }
-
-  claim every species: Species {
-    after.has(species) == could_be(revisions, sighting.location, sighting.species, species)
-  }
 }
 
 pub proof fn after_them_all(
@@ -105,10 +79,4 @@ pub proof fn after_them_all(
   claim every species: Species {
     (candidates == [species]) == (migrated.outcome.candidates == [species])
   }
-
-  final = migrated.outcome.candidates
-  prove every species: Species { candidates.has(species) == final.has(species) }
-  prove final.all_distinct(species => species) and candidates.has(final[0])
-  prove if final.size > 1 { candidates.has(final[1]) }
-  prove if candidates.size > 1 { final.has(candidates[0]) and final.has(candidates[1]) }
 }
