@@ -143,6 +143,7 @@ Only tested, by examples and in part against a slow model of both output files:
 
 Checked as it runs: indexes and sums that aren't proved safe, which would stop the program.
 
-Time grows with sightings times revisions: 500,000 and 4,000 take about 15 seconds, and their
-whole history adds a second or two. Ranges may list thousands of places, such as counties, though a
-vague location is checked against each one in it.
+Time grows with sightings times revisions: 500,000 and 4,000 take about 15 seconds. Their whole
+history adds little, or about half as much again if each sighting is revised up to ten times. Ranges
+may list thousands of places, such as counties, though a vague location is checked against each one
+in it.
