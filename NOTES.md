@@ -1,7 +1,7 @@
 # Notes
 
 ## Open questions about the spec
-None.
+- Should `--list` replace a file that isn't an earlier list? The ticket says that an existing FILE is replaced, but rule 7 says that my own files never are, and `--list` could name last year's sightings by a slip. For now rule 7 wins, so a list that was typed by hand under other headings has to be moved or deleted once.
 
 ## Rules that must always hold
 1. None of my sightings is dropped or duplicated.
@@ -16,6 +16,8 @@ None.
 10. My history adds up: the list before, changed by each entry in turn, is the list after. Without `--until`, that's exactly my life list.
 11. At no step of my history does a sighting count while it's ambiguous.
 12. The period only chooses entries: cut it in two, and the halves give the same entries as the whole.
+13. My saved list has exactly the species of the report's life list, each once.
+14. Its numbers run from 1 with no gaps, and its dates never go backwards.
 
 ## Other rules
 - Names and places match regardless of case, extra spaces and the curl of an apostrophe or ʻokina. Accents and hyphens count. A changed name is spelled as it first appears in the revisions.
@@ -46,4 +48,6 @@ None.
 - An ambiguous sighting's `species` is its candidates with ` / ` between them.
 - Cells are copied exactly, even one that a spreadsheet would take for a formula. The output is UTF-8, with LF and no byte-order mark.
 - A run replaces results that were edited by hand below their first lines, without warning.
-- `--out` can't be a link, and its parent folder has to exist. A folder is taken for an earlier run's if it holds just checklists.csv and report.txt, and each has the first line that a run gives it. The folder keeps its permissions, but its files get the default ones.
+- `--out` can't be a link, and its parent folder has to exist. A folder is taken for an earlier run's if it holds just checklists.csv and report.txt, and each has the first line that a run gives it. It may also hold the file that this run's `--list` names. The folder keeps its permissions, but its files get the default ones.
+- `--list` replaces a file only if it's empty or has the list's header, which a spreadsheet may have saved again with quotes, CR LF or a byte-order mark. Any other file, an input or one of the two results is refused with exit code 2. A link is followed.
+- A control character in a species' name is kept in the saved list, as in the checklists. The printed line replaces it, as the report does.
