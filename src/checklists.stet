@@ -10,7 +10,12 @@ import ./splits { Species }
 const added_columns: List<Text> = ["original_species", "migration", "candidates", "reason"]
 
 // The birder's own columns, which the updated checklists keep.
-pub data Layout { header: List<Text>, species_column: Size }
+pub data Layout {
+  header: List<Text>,
+  species_column: Size,
+  date_column: Size,
+  location_column: Size,
+}
 
 pub data Checklists { layout: Layout, sightings: List<Sighting> }
 
@@ -47,6 +52,8 @@ pub fn read(text: Str, revised: Set<Species>, edit spellings: Spellings) -> Chec
   }
 
   species_column = table.find("species") else panic("that column is required")
+  date_column = table.find("date") else panic("that column is required")
+  location_column = table.find("location") else panic("that column is required")
   var sightings = List<Sighting>()
   while table.next_row() {
     invariant if table.mistakes.is_empty() {
@@ -59,7 +66,8 @@ pub fn read(text: Str, revised: Set<Species>, edit spellings: Spellings) -> Chec
   }
 
   table.finish()
-  Checklists { layout: Layout { header: table.header, species_column }, sightings }
+  layout = Layout { header: table.header, species_column, date_column, location_column }
+  Checklists { layout, sightings }
 }
 
 fn read_sighting(row: Row, revised: Set<Species>, edit spellings: Spellings) -> Sighting {
@@ -129,7 +137,7 @@ pub fn looks_written(text: Str) -> Bool {
   has_header and reader.row.ends_with(added_columns)
 }
 
-fn csv_text(table: [List<Text>]) -> Text {
+pub fn csv_text(table: [List<Text>]) -> Text {
   proved require every row in table { row.size > 0 }
   claim csv.has_same_cells(table, sheet.rows_of(result))
 

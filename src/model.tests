@@ -6,6 +6,7 @@ import ./helpers { day }
 import ./history { History, Period }
 import ./migration
 import ./names
+import ./numbered_list
 import ./ranges
 import ./replay
 import ./report
@@ -427,6 +428,22 @@ fn World.unused_range_lines(self) -> List<Text> {
   if lines.is_empty() { [] } else { ["", "Range names in no revision ({lines.size})"] + lines }
 }
 
+// Goes through the file once for each day, and numbers a bird when it's first met.
+fn World.numbered_list_lines(self) -> List<Text> {
+  var lines: List<Text> = ["number,species,date,location,original_species"], met = List<Bird>()
+  for year in 2000..=2003 {
+    for seen in @sightings {
+      bird = @settled(seen) else continue
+      if seen.year != year or met.has(bird) { continue }
+      met.push(bird)
+      cells = seen.cells()
+      lines.push("{met.size},{@shown(bird)},{cells[0]},{cells[2]},{cells[1]}")
+    }
+  }
+
+  lines
+}
+
 // One step of the history. `standing` has what each sighting counts as after it, if anything.
 data Step { year: Int, title: Text, standing: List<Bird?> }
 
@@ -538,7 +555,7 @@ fn revisions_file(table: [Row]) -> Text {
   "date,change,from,to,by_location\n" + table.map(row => row.line()).join("")
 }
 
-fn World.run(self, period: Period? = none) -> (Text, report.Report) {
+fn World.run(self, period: Period? = none) -> (Text, report.Report, Text) {
   changes = revisions_file(@table)
   homes = "species,region\n" + @homes.map(home => home.line()).join("")
   seen = "date,species,location,named_on\n" + @sightings.map(each => each.lines()).join("")
@@ -552,7 +569,8 @@ fn World.run(self, period: Period? = none) -> (Text, report.Report) {
   migrated = migration.migrate(table, recorded.sightings)
   asked_for = period.map(chosen => History.of(replay.entries(table, migrated), chosen))
   written = report.write(migrated, regions.unused(revised), asked_for)
-  (checklists.write(recorded.layout, migrated), written)
+  list = numbered_list.write(recorded.layout, migrated)
+  (checklists.write(recorded.layout, migrated), written, list.text)
 }
 
 test "the checklists and the report match the model" (
@@ -561,7 +579,7 @@ test "the checklists and the report match the model" (
   sightings: List<Seen>,
 ) {
   world = World.of(drawn, homes, sightings)
-  (text, written) = world.run()
+  (text, written, _) = world.run()
   rows = csv.rows(text, ',')
   expect rows.size == sightings.size + 1
 
@@ -596,8 +614,8 @@ test "so does the history of any period, which leaves all the rest as it was" (
   is_backwards = (one_end else 2000) > (other_end else 2003)
   (since, until) = if is_backwards { (other_end, one_end) } else { (one_end, other_end) }
   world = World.of(drawn, homes, sightings)
-  (ordinary_text, ordinary) = world.run()
-  (text, written) = world.run(Period {
+  (ordinary_text, ordinary, _) = world.run()
+  (text, written, _) = world.run(Period {
     since: since.map(year => day("{year}-07-01")),
     until: until.map(year => day("{year}-07-01")),
   })
@@ -609,6 +627,12 @@ test "so does the history of any period, which leaves all the rest as it was" (
   expect text == ordinary_text
   expect written.summary == ordinary.summary and written.warning == ordinary.warning
   expect report.looks_written(written.text)
+}
+
+test "so does the numbered list" (drawn: [Row; 8], homes: [Home; 9], sightings: List<Seen>) {
+  world = World.of(drawn, homes, sightings)
+  (_, _, list) = world.run()
+  expect list == "{world.numbered_list_lines().join("\n")}\n"
 }
 
 test "the halves of a period have the same entries as the whole" (
