@@ -10,6 +10,7 @@ import ./history { History, Period }
 import ./life_list { LifeLists }
 import ./migration { Migrated }
 import ./names { Spellings }
+import ./numbered_list { NumberedList }
 import ./ranges
 import ./replay
 import ./report
@@ -24,6 +25,7 @@ data Options {
   revisions: cli.File,  // CSV with the columns date, change, from, to and by_location
   ranges: cli.File,     // CSV with the columns species and region
   out: cli.File,        // a folder for the results alone, which each run replaces
+  list: cli.File?,      // also save the life list here, as CSV, numbered by first sighting
   since: Date?,         // show the life list's history from this day on
   until: Date?,         // show the life list's history up to and including this day
 }
@@ -33,6 +35,7 @@ Options is cli.Cli {
   revisions as "--revisions FILE",
   ranges as "--ranges FILE",
   out as "--out DIR",
+  list as "--list FILE",
   since as "--since DATE",
   until as "--until DATE"
 }
@@ -50,8 +53,12 @@ table FailureKind | exit_code: u8 {
 
 fn Failure.of(kind: FailureKind, line: Str) -> Failure { Failure { kind, lines: [line] } }
 
+fn Failure.unsaved(file: cli.File, error: io.Error) -> Failure {
+  Failure.of(:write_failed, "couldn't save {file}: {error.reason}")
+}
+
 data OutputFile { name: Text, contents: Text }
-data Results { summary: Text, files: List<OutputFile> }
+data Results { summary: Text, files: List<OutputFile>, list: NumberedList? }
 
 fn load<T: Owned>(file: cli.File, parse: fn(Str) -> T fails Rejected) -> T {
   text = io.read_text(file.path()) catch e { fail Failure.of(:bad_argument, e.unquoted()) }
@@ -148,6 +155,7 @@ fn prepare(options: Options) -> Results {
       OutputFile { name: "checklists.csv", contents: checklists.write(recorded.layout, migrated) },
       OutputFile { name: "report.txt", contents: written.text },
     ],
+    list: if options.list is none { none } else { numbered_list.write(recorded.layout, migrated) },
   }
 }
 
@@ -172,6 +180,28 @@ fn check_out_is_replaceable(options: Options, files: [OutputFile]) {
     and has_text("{out}/report.txt", report.looks_written)
   if not is_earlier_run {
     fail Failure.of(:bad_argument, "{options.out} holds other files, so choose another --out")
+  }
+}
+
+// The list may replace an earlier one, but none of the birder's own files or the other results.
+fn check_list_is_replaceable(options: Options, list: cli.File, files: [OutputFile]) {
+  for input in [options.sightings, options.revisions, options.ranges] {
+    if io.is_same_file(input.path(), list.path()) {
+      fail Failure.of(:bad_argument, "{list} is an input, so choose another --list")
+    }
+  }
+
+  out = options.out.path()
+  if files.any(file => io.is_within(list.path(), "{out}/{file.name}")) {
+    fail Failure.of(:bad_argument, "{list} is one of the results, so choose another --list")
+  }
+
+  has_contents = io.stat(list.path()) is some(stat) and stat.kind is :file and stat.size > 0
+  if has_contents and not has_text(list.path(), numbered_list.looks_written) {
+    fail Failure.of(
+      :bad_argument,
+      "{list} isn't an earlier list, so move it or choose another --list",
+    )
   }
 }
 
@@ -200,18 +230,30 @@ fn run(options: Options) {
   }
 
   claim if succeeds { save returned _ }
-  claim never uses files except [files.read, save]
+  claim never uses files except [files.read, save, io.save]
 
-  Results { summary, files } = prepare(options)
+  Results { summary, files, list } = prepare(options)
   check_out_is_replaceable(options, files) catch io.Error(e) {
     fail Failure.of(:write_failed, e.unquoted())
+  }
+
+  if options.list is some(file) {
+    check_list_is_replaceable(options, file, files) catch io.Error(e) {
+      fail Failure.unsaved(file, e)
+    }
   }
 
   save(options.out.path(), files) catch e {
     fail Failure.of(:write_failed, "couldn't save {options.out}: {e}")
   }
 
-  Console.print("{summary}Wrote checklists.csv and report.txt in {options.out}")
+  var printed = "{summary}Wrote checklists.csv and report.txt in {options.out}"
+  if options.list is some(file) and list is some(numbered) {
+    io.save(file.path(), numbered.text) catch e { fail Failure.unsaved(file, e) }
+    printed.add("\n{numbered.summary(file.text())}")
+  }
+
+  Console.print(printed)
 }
 
 fn main() -> u8 {

@@ -1,4 +1,6 @@
 // The life list as a spreadsheet, numbered in the order that the species were first seen.
+import csv
+import printf
 import time { Date }
 import ./checklists { Layout }
 import ./life_list
@@ -16,6 +18,20 @@ pub fn write(layout: Layout, sightings: [Migrated]) -> NumberedList {
   listed = lifers(sightings)
   rows = List.filled_by(listed.size, at => row(at + 1, listed[at], layout))
   NumberedList { lifers: listed, text: checklists.csv_text([header] + rows) }
+}
+
+// Whether the text has the header that `write` gives it.
+pub fn looks_written(text: Str) -> Bool {
+  var reader = csv.reader(text, ',')
+  has_header = reader.next() catch _ { return false }
+  has_header and reader.row == header
+}
+
+// The line that's printed once the list has been saved.
+pub fn NumberedList.summary(self, file: Str) -> Text {
+  wrote = "Wrote {@lifers.size} species in {file}"
+  latest = @lifers.last() else return wrote
+  "{wrote} (latest: {printf.replace_control_chars(latest.species)}, {latest.sighting.date})"
 }
 
 fn row(number: Int, lifer: Lifer, layout: Layout) -> List<Text> {
