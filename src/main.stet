@@ -42,6 +42,10 @@ Options is cli.Cli {
 
 fn Options.period(self) -> Period { Period { since: @since, until: @until } }
 
+fn Options.saves_list_at(self, path: Path) -> Bool {
+  @list is some(file) and io.is_same_file(file.path(), path)
+}
+
 // Why a run stopped, as lines for the user.
 data Failure { kind: FailureKind, lines: List<Text> }
 
@@ -160,7 +164,7 @@ fn prepare(options: Options) -> Results {
 }
 
 // Saving replaces the whole folder, so it has to be new or empty, or hold just an earlier run's
-// files.
+// files. The list that this run replaces may be among them.
 fn check_out_is_replaceable(options: Options, files: [OutputFile]) {
   out = options.out.path()
   existing = io.list_names(out) catch io.Error { reason: :missing, .. } { return }
@@ -174,8 +178,14 @@ fn check_out_is_replaceable(options: Options, files: [OutputFile]) {
     }
   }
 
-  is_earlier_run = existing == files.map(file => file.name).sorted()
-    and io.list(out).all(entry => entry.stat.kind is :file)
+  others = io.list(out).filter(entry => {
+    not (entry.stat.kind is :file and options.saves_list_at("{out}/{entry.name}"))
+  })
+
+  if others.is_empty() { return }
+
+  is_earlier_run = others.map(entry => entry.name) == files.map(file => file.name).sorted()
+    and others.all(entry => entry.stat.kind is :file)
     and has_text("{out}/checklists.csv", checklists.looks_written)
     and has_text("{out}/report.txt", report.looks_written)
   if not is_earlier_run {

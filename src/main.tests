@@ -810,3 +810,28 @@ test "a mistake in a file leaves the earlier list alone" with scenarios {
     expect read_file("life.csv") == west_list
   })
 }
+
+test "the list can be kept in the --out folder, year after year" with scenarios {
+  is_there_first = each(false, true)
+  with_tool(() => {
+    if is_there_first { write_file("out/life.csv", list_header) }
+    expect run_command("{tables} --sightings other.csv --out out --list out/life.csv").exit_code
+      == 0
+    expect run_command("{command} --list ./out/life.csv").exit_code == 0
+    expect read_file("out/life.csv") == west_list
+
+    // A run that wouldn't save it again doesn't remove it.
+    expect run_command(command).exit_code == 2
+    expect run_command("{command} --list life.csv").exit_code == 2
+    expect read_file("out/life.csv") == west_list
+  })
+}
+
+test "but naming the birder's own file there doesn't let the folder be replaced" with scenarios {
+  with_tool(() => {
+    expect run_command(command).exit_code == 0
+    write_file("out/life.csv", "mine")
+    expect run_command("{command} --list out/life.csv").exit_code == 2
+    expect read_file("out/life.csv") == "mine"
+  })
+}
