@@ -259,6 +259,11 @@ fn run(options: Options) {
 
   var printed = "{summary}Wrote checklists.csv and report.txt in {options.out}"
   if options.list is some(file) and list is some(numbered) {
+    // It's checked again, since a link that led nowhere may now lead to one of the new results.
+    check_list_is_replaceable(options, file, files) catch io.Error(e) {
+      fail Failure.unsaved(file, e)
+    }
+
     io.save(file.path(), numbered.text) catch e { fail Failure.unsaved(file, e) }
     printed.add("\n{numbered.summary(file.text())}")
   }

@@ -47,3 +47,20 @@ cmp sightings.csv results/checklists.csv
 printf 'date,species,location\n2001-01-01,R\374ppell,Kenya\n' > latin.csv
 expect_exit 2 --sightings latin.csv --out new
 [ ! -e new ]
+
+# The numbered list changes no other result, and is saved through a link.
+ln -s life.csv to_life.csv
+expect_exit 0 --sightings sightings.csv --out listed --list to_life.csv
+diff -r first listed
+[ "$(tail -n 1 life.csv)" = '8,Canada Goose,2012-10-06,US/Nevada/Reno,Canada Goose' ]
+
+# But no link lets it overwrite an input, or a result that isn't there until the run saves it.
+ln -s sightings.csv soft.csv
+ln sightings.csv hard.csv
+expect_exit 2 --sightings sightings.csv --out new --list soft.csv
+expect_exit 2 --sightings sightings.csv --out new --list hard.csv
+cmp sightings.csv "$example/sightings.csv"
+[ ! -e new ]
+ln -s new/checklists.csv dangling.csv
+expect_exit 2 --sightings sightings.csv --out new --list dangling.csv
+diff -r first new
