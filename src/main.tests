@@ -835,3 +835,16 @@ test "but naming the birder's own file there doesn't let the folder be replaced"
     expect read_file("out/life.csv") == "mine"
   })
 }
+
+test "whatever fails, the list is the old one or the new one" with scenarios {
+  with_tool(() => {
+    expect run_command(command).exit_code == 0
+    write_file("life.csv", list_header)
+    check_all_or_nothing("{command} --list life.csv")
+  })
+}
+
+test "two runs at once leave the whole list of one of them" with scenarios {
+  other = "{tables} --sightings other.csv --out other --list life.csv"
+  with_tool(() => check_concurrent("{command} --list life.csv", other))
+}

@@ -32,11 +32,16 @@ awk -F, 'NR > 1 { print $1 "," $4 "," $3 }' results/checklists.csv | cmp - expec
 # Their whole history ends at the life list, and changes nothing else.
 start=$(date +%s)
 "$PROGRAM" --sightings sightings.csv --revisions revisions.csv --ranges ranges.csv --out history \
-  --until 9999-12-31 > printed
-echo "With their history they took $(( $(date +%s) - start )) s"
+  --until 9999-12-31 --list life.csv > printed
+echo "With their history and numbered list they took $(( $(date +%s) - start )) s"
 
 grep -qF 'History until 9999-12-31: 0 species before, 13000 after (' printed
 cmp results/checklists.csv history/checklists.csv
 sed '/^History /,/^$/d; /^Life list on /,/^$/d' history/report.txt | cmp - results/report.txt
 awk '/^Life list \(/, /^$/ { if (/^  /) print "  " $1, $2 }' results/report.txt > expected
 awk '/^Life list on /, /^$/ { if (/^  /) print }' history/report.txt | cmp - expected
+
+# The numbered list has the first settled row of each species in the checklists.
+tail -n +2 results/checklists.csv | LC_ALL=C sort -s -t, -k1,1 | awk -F, -v OFS=, '
+  BEGIN { print "number,species,date,location,original_species" }
+  $5 != "ambiguous" && !met[$2]++ { print ++number, $2, $1, $3, $4 }' | cmp - life.csv
