@@ -1,5 +1,7 @@
 // Reads the birder's sightings, and writes them back with their new species.
 import csv
+import time { Date }
+import unicode
 import ./life_list
 import ./migration { Migrated, Sighting }
 import ./names { Spellings }
@@ -29,6 +31,11 @@ pub spec fn are_rows_of(sightings: [Sighting], text: Str) -> Bool {
   rows.size > 0 and cells_of(sightings) == sheet.without_blanks(rows[1..])
 }
 
+spec fn has_date_in(sighting: Sighting, column: Size) -> Bool {
+  sighting.source.cells.get(column) is some(cell)
+    and Date.parse(unicode.trim(cell)) == sighting.date
+}
+
 // `revised` has the names that are in the revisions.
 pub fn read(text: Str, revised: Set<Species>, edit spellings: Spellings) -> Checklists {
   spec rows = sheet.rows_of(text)
@@ -39,6 +46,10 @@ pub fn read(text: Str, revised: Set<Species>, edit spellings: Spellings) -> Chec
   claim if succeeds {
     result.layout.header.get(result.layout.species_column) is some(heading)
       and names.key(heading) == "species"
+  }
+
+  claim if succeeds {
+    every sighting in result.sightings { has_date_in(sighting, result.layout.date_column) }
   }
 
   var table = sheet.open(text, ["date", "species", "location"])
@@ -59,6 +70,8 @@ pub fn read(text: Str, revised: Set<Species>, edit spellings: Spellings) -> Chec
     invariant if table.mistakes.is_empty() {
       cells_of(sightings) + table.rows_left() == sheet.without_blanks(rows[1..])
     }
+
+    invariant every sighting in sightings { has_date_in(sighting, date_column) }
 
     sightings.push(read_sighting(table.row(), revised, edit spellings)) catch mistake {
       table.note(mistake)

@@ -95,7 +95,7 @@ fn prepare(options: Options) -> Results {
     any io.read_text(path, _) returned text { path == options.ranges.path() and text == given }
   }
 
-  // Both files come from one migration, of all the sightings by all the revisions.
+  // All the files come from one migration, of all the sightings by all the revisions.
   claim if succeeds {
     any revision_table.read(_, _) returned listed {
       any ranges.read(_, _) returned regions {
@@ -110,6 +110,10 @@ fn prepare(options: Options) -> Results {
             and result.files[1].name == "report.txt"
             and result.files[1].contents == written.text
             and result.summary == written.summary + written.history + written.warning
+            and (result.list is none) == (options.list is none)
+            and if result.list is some(list) {
+              list == numbered_list.write(recorded.layout, migrated)
+            }
         }
       }
     }
@@ -239,7 +243,22 @@ fn run(options: Options) {
       and check_out_is_replaceable(options, saved) returned _
   }
 
+  claim before io.save(path, text, _) {
+    options.list is some(file)
+      and path == file.path()
+      and (any prepare(given) returned results {
+        given == options and results.list is some(numbered) and text == numbered.text.bytes
+      })
+      and check_list_is_replaceable(options, file, _) returned _
+  }
+
+  // Saving the folder would remove a file of mine that --list names there.
+  claim before save(_, saved) {
+    if options.list is some(file) { check_list_is_replaceable(options, file, saved) returned _ }
+  }
+
   claim if succeeds { save returned _ }
+  claim if succeeds and options.list is not none { io.save returned _ }
   claim never uses files except [files.read, save, io.save]
 
   Results { summary, files, list } = prepare(options)

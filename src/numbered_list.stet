@@ -3,8 +3,10 @@ import csv
 import printf
 import time { Date }
 import ./checklists { Layout }
-import ./life_list
+import ./life_list { LifeLists }
 import ./migration { Migrated, Sighting }
+import ./names { is_one_species }
+import ./sheet
 import ./splits { Species }
 
 const header: List<Text> = ["number", "species", "date", "location", "original_species"]
@@ -15,6 +17,14 @@ pub data Lifer { species: Species, sighting: Sighting }
 pub data NumberedList { lifers: List<Lifer>, text: Text }
 
 pub fn write(layout: Layout, sightings: [Migrated]) -> NumberedList {
+  claim result.lifers == lifers(sightings)
+
+  // Read as CSV, the text is the header, and then one row for each of them, numbered from 1.
+  spec found = sheet.rows_of(result.text)
+  claim found.size == result.lifers.size + 1
+  claim found[0] == header
+  claim every at, lifer in result.lifers { found[at + 1] == row(at + 1, lifer, layout) }
+
   listed = lifers(sightings)
   rows = List.filled_by(listed.size, at => row(at + 1, listed[at], layout))
   NumberedList { lifers: listed, text: checklists.csv_text([header] + rows) }
@@ -35,6 +45,10 @@ pub fn NumberedList.summary(self, file: Str) -> Text {
 }
 
 fn row(number: Int, lifer: Lifer, layout: Layout) -> List<Text> {
+  claim result.size == header.size
+  claim result[0] == "{number}" and result[1] == lifer.species
+  claim result[2] == lifer.sighting.source.cells[layout.date_column]
+
   cells = lifer.sighting.source.cells
   [
     "{number}",
@@ -45,7 +59,72 @@ fn row(number: Int, lifer: Lifer, layout: Layout) -> List<Text> {
   ]
 }
 
+spec fn comes_before(one: Sighting, other: Sighting) -> Bool {
+  one.date < other.date or (one.date == other.date and one.source.line < other.source.line)
+}
+
 fn lifers(sightings: [Migrated]) -> List<Lifer> {
+  // The harm: the list never lacks a species of my life list, adds one or counts one twice.
+  claim every species: Species {
+    LifeLists.of(sightings).after.has(species) == any lifer in result { lifer.species == species }
+  }
+
+  claim result.all_distinct(lifer => lifer.species)
+
+  // Each has a sighting that's settled as its species, and no other such sighting comes before it.
+  claim every lifer in result {
+    any each in sightings {
+      each.sighting == lifer.sighting and each.outcome.candidates == [lifer.species]
+    }
+  }
+
+  claim every lifer in result {
+    every each in sightings {
+      if each.outcome.candidates == [lifer.species] {
+        not comes_before(each.sighting, lifer.sighting)
+      }
+    }
+  }
+
+  claim every at in 1..result.size {
+    not comes_before(result[at].sighting, result[at - 1].sighting)
+  }
+
+  firsts = first_sightings(sightings)
+  unsorted = firsts.map((species, sighting) => Lifer { species, sighting })
+  prove every species, _ in firsts {
+    any lifer in unsorted { lifer.species == species }
+  }
+
+  prove every lifer in unsorted { firsts.get(lifer.species) == lifer.sighting }
+  sorted = unsorted.sorted_by(lifer => rank(lifer.sighting))
+  prove every species, _ in firsts {
+    any lifer in sorted { lifer.species == species }
+  }
+
+  prove every lifer in sorted { firsts.get(lifer.species) == lifer.sighting }
+  sorted
+}
+
+fn first_sightings(sightings: [Migrated]) -> Map<Species, Sighting> {
+  claim every species: Species {
+    result.has(species)
+      == (is_one_species(species)
+        and any each in sightings { each.outcome.candidates == [species] })
+  }
+
+  claim every species, first in result {
+    any each in sightings {
+      each.sighting == first and each.outcome.candidates == [species]
+    }
+  }
+
+  claim every species, first in result {
+    every each in sightings {
+      if each.outcome.candidates == [species] { not comes_before(each.sighting, first) }
+    }
+  }
+
   var firsts = Map<Species, Sighting>()
   for migrated in sightings {
     species = life_list.settled_species(migrated) else continue
@@ -54,8 +133,6 @@ fn lifers(sightings: [Migrated]) -> List<Lifer> {
   }
 
   firsts
-    .map((species, sighting) => Lifer { species, sighting })
-    .sorted_by(lifer => rank(lifer.sighting))
 }
 
 fn rank(sighting: Sighting) -> (Date, Size) { (sighting.date, sighting.source.line) }
