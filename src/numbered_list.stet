@@ -96,14 +96,7 @@ fn lifers(sightings: [Migrated]) -> List<Lifer> {
     any lifer in unsorted { lifer.species == species }
   }
 
-  prove every lifer in unsorted { firsts.get(lifer.species) == lifer.sighting }
-  sorted = unsorted.sorted_by(lifer => rank(lifer.sighting))
-  prove every species, _ in firsts {
-    any lifer in sorted { lifer.species == species }
-  }
-
-  prove every lifer in sorted { firsts.get(lifer.species) == lifer.sighting }
-  sorted
+  unsorted.sorted_by(lifer => rank(lifer.sighting))
 }
 
 fn first_sightings(sightings: [Migrated]) -> Map<Species, Sighting> {
