@@ -66,6 +66,26 @@ results are lost, so make corrections in your sightings file. The exit code is 1
 file, which are listed by line, 2 for a wrong option or a file that can't be read, and 3 if the
 results couldn't be saved.
 
+## Your numbered list
+`--list FILE` also saves your life list as CSV, numbered in the order that you first saw each
+species. Add `--list tmp/life.csv` to the command above, and it also prints:
+
+    Wrote 8 species in tmp/life.csv (latest: Canada Goose, 2012-10-06)
+
+The file begins:
+
+    number,species,date,location,original_species
+    1,Western Flycatcher,1987-06-14,US/California/Point Reyes,Western Flycatcher
+    2,California Scrub-Jay,1987-06-14,US/California/Point Reyes,Western Scrub-Jay
+
+A species' row is for the earliest sighting that ends up settled as it, by `date` and then by line,
+and the rows are in that order too. `--since` and `--until` don't change the file.
+
+FILE has to be new, empty or an earlier list, which is known by its header and replaced, along with
+any edits below that. Any other file is left alone, with exit code 2. FILE may be in the `--out`
+folder, so long as each later run names it too. It's saved after that folder, and if it can't be,
+the exit code is 3.
+
 ## Your list's history
 `--since DATE`, `--until DATE` or both show what each sighting and revision did to your list in that
 period. It includes both days, and a missing end is open. Add `--since 2017-01-01` to the command
@@ -95,6 +115,9 @@ With `--until`, your life list on that day follows. All other results stay the s
   whole range can settle an earlier split wrongly.
 - "Mallard (Domestic type)" counts as Mallard, and "Red-tailed Hawk (calurus/alascensis)" doesn't
   count. Nor does "Dark-eyed Junco (OR)", since `or` marks a guess.
+- The numbered list and the `--out` folder are saved separately. After a crash, or two runs at once,
+  each is whole, but they may be from different runs, and a list in that folder may be missing. Run
+  it again.
 
 ## What's proved, and what's tested
 Proved, for every run that gets as far as saving. The proofs rely on the CSV library's own.
@@ -123,7 +146,11 @@ Proved, for every run that gets as far as saving. The proofs rely on the CSV lib
   Without `--until`, that's exactly your life list.
 - A period has exactly the whole history's entries of its days, so its two halves give the same
   entries as it does.
-- Nothing is saved until the inputs have been read and the `--out` folder has passed its check.
+- The numbered list has exactly the species of your life list, each once, numbered from 1 with no
+  gaps. Each row has the date of its species' first settled sighting, by date and then by line, and
+  the rows are in that order, so the dates never go backwards.
+- Nothing is saved until the inputs have been read, and the `--out` folder and any `--list` file
+  have passed their checks.
 
 Only tested, by examples and in part against a slow model of both output files:
 - That a valid file is accepted, and what its cells mean: the dates, the places, each revision's
@@ -138,8 +165,10 @@ Only tested, by examples and in part against a slow model of both output files:
 - The day and the order in which sightings join the history, which sightings an entry says became
   uncertain or settled, the heading's net changes, and all of the history's text.
 - That a wrong period is refused, and that a right one changes no other result.
-- That the check protects your own files, that the files are saved as they were prepared, and that a
-  crash, a failing disk or a second run at the same time leaves one whole set of results.
+- The numbered list's `location` and `original_species` cells, and the line that's printed for it.
+- That the checks protect your own files, that the files are saved as they were prepared, and that a
+  crash, a failing disk or a second run at the same time leaves one whole `--out` folder, and a
+  whole list beside it.
 
 Checked as it runs: indexes and sums that aren't proved safe, which would stop the program.
 
