@@ -120,55 +120,61 @@ With `--until`, your life list on that day follows. All other results stay the s
   it again.
 
 ## What's proved, and what's tested
-Proved, for every run that gets as far as saving. The proofs rely on the CSV library's own.
+The proofs cover every run that gets as far as saving, and rely on the CSV library's own. They start
+from the names, dates, places and line numbers that were read from your files. Reading those rightly
+is only tested. Below, a sighting is *settled* if it has just one candidate, and that's a species
+and not a name such as "gull sp."
+
+Proved:
 - Each row of your sightings file that isn't blank is in checklists.csv once, in order, with its
   original name and every other cell. A row is blank if its cells hold only spaces.
-- Given the ranges that a split's species had at the time, it picks one exactly when it's marked,
-  the sighting has a location, every candidate has a range, one is known to occur there and no other
-  might. It never rules out one that might occur there.
+- Given its species' ranges at the time, a split picks one of them exactly when `by_location` is
+  `yes`, the sighting has a location, every candidate has a range, one is known to occur there and
+  no other might. It never rules out one that might occur there.
 - There are as many revisions as rows in your table that aren't blank, and they're applied in order
-  of date. A sighting goes through every revision from its `named_on` date onward. If its name had
-  been retired by then and hadn't come back, it starts from the revision that retired it.
+  of date. A sighting goes through every revision from the day that it was named. If its name was
+  out of use by then, it starts from the revision that retired the name.
 - A sighting's candidates are exactly the species that those revisions could lead to, each listed
   once. Its row's `species`, `migration` and `candidates` say so.
 - Its `reason` has a dated sentence for each revision that touched it, in order, and for no other.
-  Those revisions alone lead to its candidates, so it never changes without a reason.
-- The life list is exactly the names of one species that are some sighting's only candidate. The
-  gains and losses are exactly its differences from the species as recorded, each counted once.
+  It never changes without a reason.
+- Your life list is exactly the species of your settled sightings. The gains and losses are exactly
+  its differences from the species as recorded, each counted once.
 - The report's first two lines give those counts, and they add up, both for species and sightings.
-  They come from the same migration as the checklists.
-- Of the names that were read from your range table, exactly those in no revision are handed to the
-  report, and the warning gives their number. That the report lists them is only tested.
-- At every step of the history, your list is exactly the names of one species that are some joined
-  sighting's only candidate, by the revisions so far. Each entry has just the species that its step
-  added and removed, and the count afterward.
-- The list as a period begins, changed by each of its entries in turn, is the list as it ends.
-  Without `--until`, that's exactly your life list.
-- A period has exactly the whole history's entries of its days, so its two halves give the same
-  entries as it does.
+  They describe the same results as the checklists.
+- The range warning counts exactly the range names that were read and are in no revision.
+- At every step of the history, your list is exactly the species of the sightings that have joined
+  and are settled at that step.
+- The history adds up. Each entry's count follows from the species added and removed so far, and
+  without `--until` the history ends at exactly your life list.
+- A period only chooses entries, by their dates, so its two halves give the same entries as it does.
+  They lead from the list as it begins to the list as it ends.
 - The numbered list has exactly the species of your life list, each once, numbered from 1 with no
-  gaps. Each row has the date of its species' first settled sighting, by date and then by line, and
-  the rows are in that order, so the dates never go backwards.
+  gaps. Each row has the date of its species' first settled sighting, by date and then by line. The
+  rows are in that order, so the dates never go backwards.
 - Nothing is saved until the inputs have been read, and the `--out` folder and any `--list` file
   have passed their checks.
 
-Only tested, by examples and in part against a slow model of both output files:
-- That a valid file is accepted, and what its cells mean: the dates, the places, each revision's
-  species and mark, which spellings match, and telling a species from a name such as "gull sp."
-- Which species a name with brackets is, and so that it ends up as it would without them. What's
-  proved above starts from that species.
+Only tested, by examples and in part against a slow model of the output files:
+- Reading your files: that a valid one is accepted, that no range row is missed, each row's line
+  number, and what its cells mean. That includes which spellings match, which names aren't one
+  species, and that a sighting with no `named_on` was named on its `date`.
+- That a name with brackets ends up as it would without them.
 - That revisions of one date keep the table's order.
 - Working out the range that a species had at the time of a split. That's also tested against
-  made-up histories whose true ranges are known. Just one step is proved: a share of a lump's range
-  is no evidence where the others' given ranges could account for it.
-- The wording of a reason after its date, and the report below its first two lines.
-- The day and the order in which sightings join the history, which sightings an entry says became
-  uncertain or settled, the heading's net changes, and all of the history's text.
-- That a wrong period is refused, and that a right one changes no other result.
-- The numbered list's `location` and `original_species` cells, and the line that's printed for it.
+  made-up histories whose true ranges are known. Just one step is proved: a lump's range is no
+  evidence for one of its species where the others' given ranges could account for it.
+- The wording of a reason after its date, what's printed, and the report below its first two lines,
+  including its life list and its range names.
+- That the period shown is the one that you asked for, that a wrong one is refused, and that a right
+  one changes no other result.
+- That each change in the history is put down to the right day, and the right sighting or revision.
+  So your list on a given day is only tested. So are the sightings that an entry calls uncertain or
+  settled, and the heading's net changes.
+- The numbered list's `location` and `original_species` cells.
 - That the checks protect your own files, that the files are saved as they were prepared, and that a
   crash, a failing disk or a second run at the same time leaves one whole `--out` folder, and a
-  whole list beside it.
+  whole list if it's kept outside that folder.
 
 Checked as it runs: indexes and sums that aren't proved safe, which would stop the program.
 
