@@ -74,3 +74,65 @@ In a scratch copy, `stet prove` still passed with all five of these slips. I did
 - A row of the range table is skipped.
 - A sighting's species is read from its `location` cell.
 - Line numbers are wrong, which reorders one day's species in the numbered list.
+
+## 2027-01-07, at ad0e9d1
+One new bug, which leaves a species off the life list. The code hasn't changed since the review
+above, so its two bugs are still open.
+
+### Bug
+1. **A lump that kept a parent's name and was split back stops an earlier split from settling.**
+   - Input: the sighting `1990-05-01,Old,East`, the ranges `A,West`, `B,East` and `C,East`, and:
+
+         date,change,from,to,by_location
+         2000-01-01,split,Old,A;B,yes
+         2010-01-01,lump,A;C,A,
+         2020-01-01,split,A,A;C,yes
+
+   - Right answer: B, and a life count of 1. NOTES.md says "If a lump is split again into exactly its
+     parents' old names, an earlier split uses the ranges that they have now", and README.md says
+     that it's "taken to have its old boundary". Of A and B, only B is in East. The program does
+     answer B if the lump is called C or D instead.
+   - What it did: the sighting is ambiguous, as `B / C`, and the life count is 0. Its reason says "A
+     may be listed here only because of a later lump", but A isn't listed there.
+   - The history goes wrong too. Split A into `A;B`, lump those as A and split them again, on the
+     same dates and with the ranges `A,West` and `B,East`. For `1990-05-01,A,East`,
+     `--until 2005-01-01` gives 0 species, with `-A; 1 uncertain`. It should give 1, with `+B; -A`.
+   - NOTES.md's line on a lump that "keeps a parent's name" can be read to allow this, and
+     src/ranges.tests expects that reason in a like case. But the line quoted above makes no
+     exception, so if the owner wants this answer, that line and README.md have to say so.
+
+### For the owner to decide
+I saw each of these. The first group gives a doubtful answer with exit code 0 and no warning.
+- **A slip in a sighting's location settles it,** where one range is wider than the other. With
+  Winter Wren in `Canada` and Pacific Wren in `Canada/Alberta`, a wren in `Canada/Albreta` or
+  `Canada/Jasper` is a certain Winter Wren.
+- **A date in the future is accepted.** A Canada Goose typed as 2999 for 1999 skips the 2004 split
+  and counts. A revision that's dated 2099 already changes today's list.
+- **A second pair of brackets hides a name from its revision.** Rename "Yellow-rumped Warbler
+  (Myrtle)", and "Yellow-rumped Warbler (Myrtle) (male)" stays behind as a second species. Split Fox
+  Sparrow into "Fox Sparrow (Red)" and "Fox Sparrow (Sooty)", and a later "Fox Sparrow (Red) (juv)"
+  in Oregon becomes Sooty.
+- **These never count:** "Mallard (m/f)" and "Mallard (x 2)". A lump into "Iceland Gull
+  (glaucoides/thayeri)" takes both gulls off the list and adds none.
+- **These inflate the count:** "Mallard (f.).", a species of just "-", and `´` for an apostrophe. So
+  does a name pasted with a left-to-right mark (U+200E), and the report's life list then shows
+  "Merlin" twice, spelled alike.
+- The report's life list puts "ʻIʻiwi" first, and "Émeu" after "Zebra Dove".
+
+These are refused, and nothing is lost:
+- Two of your own columns with one heading, such as `notes` and `Notes`, or a row of empty cells
+  above the header.
+- `--out new --list new/../life.csv`, with exit code 3, unless the folder is there already.
+
+### Tried, with no other bug
+- Every line of the history, printed and in report.txt, for 6,000 made-up tables and periods (24,515
+  entries), against a model written from the ticket. They had `named_on`, brackets, reused names and
+  ties. The model took each split's verdict from checklists.csv, so it doesn't check the ranges.
+- One split listed under two dates, and a three-way split written as two rows.
+- 120 runs stopped by SIGINT, SIGTERM or SIGKILL while they saved the `--out` folder, and one that
+  hit a limit on file size. The folder stayed whole, and the next run worked and left nothing behind.
+- `--out` as a file, a pipe or a link that leads nowhere, below a linked folder, and holding only a
+  subfolder, a broken link or a file whose name isn't UTF-8. None of my files was lost.
+- Size, with ranges by county: 500,000 sightings through a split and a lump took 8 s and 900 MB, or
+  12 s with the history. 100,000 through a 26-way split took 9 s, and 20,000 revisions took 3 s.
+  Twelve rounds of splitting and lumping one species took 1 s, as did listing 500,000 bad dates.
