@@ -848,3 +848,43 @@ test "two runs at once leave the whole list of one of them" with scenarios {
   other = "{tables} --sightings other.csv --out other --list life.csv"
   with_tool(() => check_concurrent("{command} --list life.csv", other))
 }
+
+const ditto = "write the cell out, since a ditto mark (\") joins this row to the next"
+
+test "ditto marks don't hide a sighting" with scenarios {
+  sightings = """
+    date,species,location,notes
+    2020-01-04,Mallard,US/Oregon,in the rain
+    2020-01-04,Merlin,US/Oregon,"
+    2020-01-04,Osprey,US/Oregon,"
+    2020-01-04,Bushtit,US/Oregon,
+
+    """
+  with_tool(() => {
+    write_file("seen.csv", sightings)
+    expect run_command(command)
+      == CommandResult { exit_code: 1, stderr: "lifelist: seen.csv: line 3: {ditto}\n" }
+    expect read_file("out/checklists.csv") is none
+  })
+}
+
+test "nor a range or a revision" with scenarios {
+  range_table = """
+    species,source,region
+    Winter Wren,my atlas,Canada/Alberta
+    Pacific Wren,",US/Oregon
+    Pacific Wren,",Canada/Alberta
+    """
+  revision_rows = """
+    date,change,from,to,by_location,source
+    2004-07-01,split,Canada Goose,Canada Goose; Cackling Goose,no,AOU
+    2010-07-01,split,Winter Wren,Winter Wren; Pacific Wren,yes,"
+    2018-07-01,rename,Gray Jay,Canada Jay,,"
+    """
+  (name, text) = each(("ranges.csv", range_table), ("revisions.csv", revision_rows))
+  with_tool(() => {
+    write_file(name, text)
+    expect run_command(command)
+      == CommandResult { exit_code: 1, stderr: "lifelist: {name}: line 3: {ditto}\n" }
+  })
+}
