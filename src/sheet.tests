@@ -26,3 +26,28 @@ test "every bad row is reported, with its line" {
     "7: a quote isn't closed",
   ]
 }
+
+fn lines_read(text: Str) -> List<Size> {
+  var sheet = open(text, [])
+  sheet.read_rows(row => row.line)
+}
+
+test "wherever a lone quote is typed, the file is refused or each typed row is read" {
+  (header, ending) = (each("a,b", "a,\"", "\",b"), each("\n", "\r\n"))
+  cells = ["", "x", "\"", "\" ", "\"\u{a0}", "\"x, y\""]
+  rows = cells.flat_map(first => cells.map(second => "{first},{second}"))
+  for second in rows {
+    for third in rows {
+      for fourth in [",", "x,x", "\",x", "x,\"", "\""] {
+        typed = [header, second, third, fourth]
+        text = typed.join(ending)
+        read = lines_read(text) catch _ {
+          expect text.has('"')
+          continue
+        }
+
+        expect read == [2, 3, 4].filter(line => typed[line - 1] != ",")
+      }
+    }
+  }
+}
