@@ -18,6 +18,7 @@
 12. The period only chooses entries: cut it in two, and the halves give the same entries as the whole.
 13. My saved list has exactly the species of the report's life list, each once.
 14. Its numbers run from 1 with no gaps, and its dates never go backwards.
+15. A lone `"` in a cell never hides one of my rows.
 
 ## Other rules
 - Names and places match regardless of case, extra spaces and the curl of an apostrophe or ʻokina. Accents and hyphens count. A changed name is spelled as it first appears in the revisions.

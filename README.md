@@ -107,6 +107,10 @@ In report.txt the history comes first, and each entry lists the sightings that i
 With `--until`, your life list on that day follows. All other results stay the same.
 
 ## Limits
+- Ditto marks aren't understood, so write the cell out. In CSV, a lone `"` joins its row to those
+  below it. So in all three files, a quoted cell that has a line break is a mistake if, spaces aside,
+  it begins with a comma or a line break. Other quoted cells are valid, so a note that opens a quote
+  before its words and never closes it still takes in the rows up to the next `"`.
 - Names are never worked backwards, so a sighting joins the history on the later of its `date` and
   `named_on`. A bird that you saw in 1999 and named in 2021 isn't on your list for 2020.
 - A lump that's split back under its old names is taken to have its old boundary. If the line has
@@ -159,6 +163,7 @@ Only tested, by examples and in part against a slow model of the output files:
 - Reading your files: that a valid one is accepted, that no range row is missed, each row's line
   number, and what its cells mean. That includes which spellings match, which names aren't one
   species, and that a sighting with no `named_on` was named on its `date`.
+- That ditto marks are refused, and so hide no row. The proofs are about rows as CSV divides them.
 - That a name with brackets ends up as it would without them.
 - That revisions of one date keep the table's order.
 - Working out the range that a species had at the time of a split. That's also tested against

@@ -66,12 +66,32 @@ test "doubt in any part of a name keeps it whole" {
   expect species_read_from(name) == name
 }
 
-test "any note is copied exactly" (note: Text) {
+fn check_note(note: Str) {
   var writer = csv.Writer.for_programs(',')
   writer.write_row(["date", "species", "location", "notes"])
   writer.write_row(["2001-01-01", "Old", "w", note])
-  rows = csv.rows(updated(writer.take_text()), ',')
-  expect rows.size == 2 and rows[1][3] == note
+  text = writer.take_text()
+
+  breaks = ['\n', '\r']
+  first = note.char_list().first_where(c => breaks.has(c) or not c.is_space())
+  if note.char_list().any(c => breaks.has(c)) and first is some(',' | '\n' | '\r') {
+    expect mistakes_in(() => updated(text)) is [only] and only.starts_with("2: write the cell out")
+  } else {
+    rows = csv.rows(updated(text), ',')
+    expect rows.size == 2 and rows[1][3] == note
+  }
+}
+
+test "any note is copied exactly, unless it's what ditto marks would make" (note: Text) {
+  check_note(note)
+}
+
+test "so is every short one with commas, quotes and line breaks" {
+  var notes: List<Text> = [""]
+  for _ in 0..4 {
+    notes = notes.flat_map(start => "a \t,\"\n\r".char_list().map(next => "{start}{next}"))
+    for note in notes { check_note(note) }
+  }
 }
 
 test "a malformed sighting is refused, not dropped" {

@@ -46,6 +46,18 @@ fn has_only_spaces(cells: [Text]) -> Bool {
   cells.all(cell => unicode.trim(cell).is_empty())
 }
 
+const ditto_mistake = "write the cell out, since a ditto mark (\") joins this row to the next"
+
+// A lone " opens a quoted cell, which takes in the rest of its row and those up to the next ". Such
+// a cell begins with what followed the ", which is a comma or the end of the line.
+fn has_ditto(cells: [Text]) -> Bool {
+  cells.any(cell => {
+    if not cell.has('\n') and not cell.has('\r') { return false }
+    (spaces, rest) = unicode.split_prefix_where(cell, c => c.is_space())
+    spaces.has('\n') or spaces.has('\r') or rest.starts_with(",")
+  })
+}
+
 pub spec fn Sheet.rows_left(self) -> [Cells] {
   without_blanks(csv.table_of(@reader.remaining(), ','))
 }
@@ -61,6 +73,7 @@ pub fn open(text: Str, required: [Str]) -> Sheet {
   var reader = csv.reader(text, ',')
   has_header = reader.next() catch e { fail reject(e.line, "{e.kind.message()}") }
   if not has_header { fail reject(1, "expected the header {required.join(",")}") }
+  if has_ditto(reader.row) { fail reject(reader.line, ditto_mistake) }
 
   var columns = Map<Text, Size>()
   for at, heading in reader.row {
@@ -108,6 +121,11 @@ pub fn Sheet.next_row(edit self) -> Bool {
     cells = @reader.row
     prove without_blanks(csv.table_of(unread, ','))
       == (if is_blank(cells) { [] } else { [cells] }) + @rows_left()
+    if has_ditto(cells) {
+      @note(@row().mistake(ditto_mistake))
+      continue
+    }
+
     if has_only_spaces(cells) { continue }
     if cells.size == @header.size { return true }
     @note(@row().mistake("expected {@header.size} cells, but found {cells.size}"))

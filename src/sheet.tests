@@ -27,6 +27,12 @@ test "every bad row is reported, with its line" {
   ]
 }
 
+test "ditto marks are named, even in the header, in other columns or in a row that reads as blank" {
+  expect mistakes_in(() => years("date,name,\"\n2010-01-01,a,\"")) == ["1: {ditto_mistake}"]
+  expect mistakes_in(() => years("date,name\n\",a\n2010-01-01,\"\n\"\n\"\n,b"))
+    == ["2: {ditto_mistake}", "4: {ditto_mistake}", "6: date is blank"]
+}
+
 fn lines_read(text: Str) -> List<Size> {
   var sheet = open(text, [])
   sheet.read_rows(row => row.line)
