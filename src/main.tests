@@ -888,3 +888,47 @@ test "nor a range or a revision" with scenarios {
       == CommandResult { exit_code: 1, stderr: "lifelist: {name}: line 3: {ditto}\n" }
   })
 }
+
+const wren_split = "2010-07-01,split,Winter Wren,Winter Wren; Pacific Wren,yes"
+
+test "a renamed species occurs where its old name or its new one is listed" with scenarios {
+  sightings = """
+    1999-07-19,Winter Wren,Canada/Alberta,"heard only,
+    at dusk,"
+    1999-08-02,Winter Wren,US/Oregon,"\"\""
+    1999-09-11,Winter Wren,Canada/Yukon,", then seen"
+    """
+  revision_rows = "{wren_split}\n2020-07-01,rename,Pacific Wren,Western Wren,"
+  range_rows = """
+    Winter Wren,Canada/Alberta
+    Pacific Wren,US/Oregon
+    Western Wren,Canada/Alberta
+    Western Wren,Canada/Yukon
+    """
+  header = "date,species,location,notes"
+  with_tool(() => {
+    expect printed_for(sightings, revision_rows, range_rows, header: header) == [
+      "Life list: 1 species as recorded, 1 now (1 gained, 1 lost).",
+      "3 sightings: 0 unchanged, 2 changed, 1 ambiguous.",
+    ]
+    expect read_file("out/checklists.csv") is some(text)
+      and text.contains("; Winter Wren and Pacific Wren occur here.")
+  })
+}
+
+test "and a split one where any of its species is, even if another has no range" with scenarios {
+  sightings = "1999-07-19,Winter Wren,Canada/Alberta\n1999-08-02,Winter Wren,US/Maine"
+  revision_rows = "{wren_split}\n2020-07-01,split,Pacific Wren,Coast Wren; Mountain Wren,yes"
+  range_rows = """
+    Winter Wren,Canada/Alberta
+    Winter Wren,US/Maine
+    Pacific Wren,US/Oregon
+    Mountain Wren,Canada/Alberta
+    """
+  with_tool(() => {
+    expect printed_for(sightings, revision_rows, range_rows) == [
+      "Life list: 1 species as recorded, 1 now (0 gained, 0 lost).",
+      "2 sightings: 1 unchanged, 0 changed, 1 ambiguous.",
+    ]
+  })
+}
