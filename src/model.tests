@@ -179,33 +179,53 @@ fn World.restores_lump(self, at: Int) -> Bool {
     and row.many.all(bird => line.has(max(@line_of(bird, at).first() else 0, origin)))
 }
 
-// Whether the bird's range after row `at` is also the range that it had before.
+fn World.is_lump(self, at: Int) -> Bool { not @rows[at].is_split and @members(at).size > 1 }
+
+// Whether the bird's range after row `at` is also one that it had before.
 fn World.keeps_range(self, bird: Bird, at: Int) -> Bool {
   row = @rows[at]
-  members = @members(at)
-  if not members.has(bird) { return not row.targets().has(bird) or @restores_lump(at) }
+  if not @members(at).has(bird) { return not row.targets().has(bird) or @restores_lump(at) }
   if row.targets().has(bird) { return false }
 
   is_gone = not @rows[at..].any(each => each.targets().has(bird))
-  has_rows = not @range(bird, at + 1).is_empty()
-  if not row.is_split and members.size > 1 { is_gone or has_rows } else { is_gone and has_rows }
+  has_rows = @is_known(bird, at + 1)
+  if @is_lump(at) { is_gone or has_rows } else { is_gone and has_rows }
 }
 
 // The birds whose ranges after row `at` make up this one's range before it.
 fn World.heirs(self, bird: Bird, at: Int) -> List<Bird> {
-  if @keeps_range(bird, at) { return [bird] }
-  if @rows[at].sources().has(bird) { return @rows[at].targets() }
+  row = @rows[at]
+  if @keeps_range(bird, at) {
+    if not row.sources().has(bird) or @is_lump(at) { return [bird] }
+    return [bird] + row.targets().filter(target => not @members(at).has(target))
+  }
+
+  if row.sources().has(bird) { return row.targets() }
   if @members(at).has(bird) { [bird] } else { [] }
 }
 
-// Where the bird may have occurred just before row `at`, or nothing if that's unknown.
+// Whether the bird's whole range is known, just before row `at`.
+fn World.is_known(self, bird: Bird, at: Int) -> Bool {
+  if at == @rows.size { return @homes.any(home => home.bird == bird) }
+  if @keeps_range(bird, at) { return @is_known(bird, at + 1) }
+  heirs = @heirs(bird, at)
+  heirs.size > 0 and heirs.all(heir => @is_known(heir, at + 1))
+}
+
+// Where the table says that the bird may have occurred, just before row `at`.
 fn World.range(self, bird: Bird, at: Int) -> List<Area> {
   if at == @rows.size {
     return @homes.filter(home => home.bird == bird).map(home => home.area)
   }
 
-  parts = @heirs(bird, at).map(heir => @range(heir, at + 1))
-  if parts.any(part => part.is_empty()) { [] } else { parts.flat_map(part => part) }
+  listed = @heirs(bird, at).flat_map(heir => @range(heir, at + 1))
+  row = @rows[at]
+  if row.is_split or @members(at) != [bird] or row.one == bird { return listed }
+
+  // It's renamed, and it may be where its new name is listed unless another bird has taken that.
+  last = @rows.find_last_where(each => each.targets().has(row.one)) else panic("this row has it")
+  is_its_name = @fates(row.one, none, at + 1, last + 1).any(fate => fate.bird == row.one)
+  if is_its_name { listed + @range(row.one, @rows.size) } else { listed }
 }
 
 // Whether the bird surely occurred `here` just before row `at`. `rivals` has the homes of the birds
@@ -215,14 +235,12 @@ fn World.is_sure(self, bird: Bird, here: Area, at: Int, rivals: [Area]) -> Bool 
     meets(home, here) and not rivals.any(rival => meets(rival, home) and meets(rival, here))
   })
 
-  if @keeps_range(bird, at) { return @is_sure(bird, here, at + 1, rivals) }
   @heirs(bird, at).any(heir => {
+    if @keeps_range(bird, at) { return @is_sure(heir, here, at + 1, rivals) }
     others =
       @members(at).filter(other => other != bird and (other == heir or row.sources().has(other)))
-    homes = others.map(other => @range(other, at + 1))
-    others.all(other => @keeps_range(other, at))
-      and not homes.any(each => each.is_empty())
-      and @is_sure(heir, here, at + 1, rivals + homes.flat_map(each => each))
+    others.all(other => @keeps_range(other, at) and @is_known(other, at))
+      and @is_sure(heir, here, at + 1, rivals + others.flat_map(other => @range(other, at)))
   })
 }
 
@@ -235,7 +253,7 @@ fn World.verdict(self, area: Area?, at: Int) -> (List<Bird>, Text) {
   all = @rows[at].many
   if not @rows[at].is_marked { return (all, "location can't decide this split") }
   here = area else return (all, "the sighting has no location")
-  unmapped = all.filter(bird => @range(bird, at + 1).is_empty())
+  unmapped = all.filter(bird => not @is_known(bird, at + 1))
   possible = all.filter(bird => @range(bird, at + 1).any(home => meets(home, here)))
   sure = possible.filter(bird => @is_sure(bird, here, at + 1, []))
   unsure = possible.filter(bird => not sure.has(bird))

@@ -13,6 +13,7 @@ data Population { site: Site, name: Name }
 type Step =
   | split(parent: Name, first: Name, second: Name, goes_first: [Bool; 8])
   | lump(first: Name, second: Name, to: Name)
+  | rename(from: Name, to: Name)
 
 // `eras[n]` has the populations before revision n, and its last item has them as they are today.
 type History { eras: List<List<Population>>, revisions: List<Revision> = [] }
@@ -40,6 +41,7 @@ fn History.take_step(edit self, step: Step) {
   now = copy @eras[@revisions.size]
   var next = copy now
   revision = match step {
+    :rename(from, to) => return @take_step(:lump(from, from, to))
     :split(parent, first, second, goes_first) => {
       var given = Set<Name>()
       for at, each in now {
@@ -76,6 +78,15 @@ fn History.take_step(edit self, step: Step) {
   @eras.push(next)
 }
 
+// Few names are in use at first, so that there's a lot to split and names to split it into.
+fn History.of(sites: [Site; 8], steps: [Step]) -> History {
+  first =
+    List.filled_by(8, at => Population { site: sites[at], name: if at < 5 { :a } else { :b } })
+  var history = History { eras: [first] }
+  for step in steps { history.take_step(step) }
+  history
+}
+
 // Gives each name the range that it had when it was last in use.
 fn History.range_table(self, left_out: Name?) -> Ranges {
   var table = Ranges()
@@ -91,21 +102,65 @@ fn History.range_table(self, left_out: Name?) -> Ranges {
 
 test "a split picks a species only where it alone lived at the time" (
   sites: [Site; 8],
-  steps: [Step; 24],
+  steps: [Step; 36],
   left_out: Name?,
 ) {
-  // Few names are in use at first, so that there's a lot to split and names to split it into.
-  first =
-    List.filled_by(8, at => Population { site: sites[at], name: if at < 5 { :a } else { :b } })
-  var history = History { eras: [first] }
-  for step in steps { history.take_step(step) }
-
+  history = History.of(sites, steps)
   for at, revision in ranges.attach(history.revisions, history.range_table(left_out)) {
     :split(found) = revision.change else continue
     for site in Site.all {
       :only(chosen) = found.decide(place(site.name)) else continue
       expect revision.products().filter(name => sites_of(history.eras[at + 1], name).has(site))
         == [chosen]
+    }
+  }
+}
+
+// The names that population `at` has from era `first` on, each with its era, until it's lumped.
+fn History.names_of(self, at: Int, first: Int) -> List<(Name, Int)> {
+  var found: List<(Name, Int)> = [(@eras[first][at].name, first)]
+  for era in first + 1..@eras.size {
+    (was, now) = (@eras[era - 1][at].name, @eras[era][at].name)
+    is_lumped =
+      @revisions[era - 1].parents().size > 1 or sites_of(@eras[era - 1], now.name).size > 0
+    if now != was and is_lumped { break }
+    found.push((now, era))
+  }
+
+  found
+}
+
+// Whether the rows under `name` are for a species that population `at` went into after era `first`
+// with no lump, or else are under a name that a rename gave it, and which it was the last to have.
+fn History.is_listed_as(self, at: Int, first: Int, name: Name) -> Bool {
+  last = @eras.find_last_where(era => sites_of(era, name.name).size > 0) else return false
+  @eras[last][at].name == name and @names_of(at, first).any(((had, era)) => {
+    is_renamed =
+      era > first and @revisions[era - 1].change is :lump(_) and @eras[era - 1][at].name != had
+    had == name and (era == last or is_renamed)
+  })
+}
+
+test "a split never rules a species out where the table lists it, under whichever name" (
+  sites: [Site; 8],
+  steps: [Step; 36],
+  rows: [Population; 8],
+) {
+  history = History.of(sites, steps)
+  var table = Ranges()
+  for row in rows {
+    table.get_or_insert(row.name.name, Set()).add(Area { region: place(row.site.name) })
+  }
+
+  for era, revision in ranges.attach(history.revisions, table) {
+    :split(found) = revision.change else continue
+    for row in rows {
+      :only(chosen) = found.decide(place(row.site.name)) else continue
+      for at, each in history.eras[era + 1] {
+        if revision.makes(each.name.name) and history.is_listed_as(at, era + 1, row.name) {
+          expect chosen == each.name.name
+        }
+      }
     }
   }
 }
