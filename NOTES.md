@@ -2,6 +2,7 @@
 
 ## Open questions about the spec
 - Should `--list` replace a file that isn't an earlier list? The ticket says that an existing FILE is replaced, but rule 7 says that my own files never are, and `--list` could name last year's sightings by a slip. For now rule 7 wins, so a list that was typed by hand under other headings has to be moved or deleted once.
+- Does rule 16 cover a rename into a name that's already in use, such as C renamed A? For now it doesn't: that name isn't new, so it's a lump, and A's range isn't handed back to C.
 
 ## Rules that must always hold
 1. None of my sightings is dropped or duplicated.
@@ -19,6 +20,7 @@
 13. My saved list has exactly the species of the report's life list, each once.
 14. Its numbers run from 1 with no gaps, and its dates never go backwards.
 15. A lone `"` in a cell never hides one of my rows.
+16. No split rules a species out where my table lists it under a new name that a rename gave it.
 
 ## Other rules
 - Names and places match regardless of case, extra spaces and the curl of an apostrophe or ʻokina. Accents and hyphens count. A changed name is spelled as it first appears in the revisions.
@@ -33,7 +35,8 @@
 - A species that the range table leaves out has an unknown range, and so location decides nothing in its split.
 - A later split acts on each of an ambiguous sighting's candidates separately, so location may narrow one of them while the others stay.
 - A lump forgets which parent a sighting was. If it's split again, only location can tell them apart.
-- The range table gives each name's latest range. In an earlier split, a species that was later split or renamed occurs wherever its products do, unless its name is gone for good and has rows of its own.
+- The range table gives each name's latest range. In an earlier split, a species that was later split or renamed occurs wherever its products do, and its range is unknown if one of theirs is. But if its name is gone for good and has rows of its own, it occurs wherever those say, and also wherever any species that it became by splits and renames is known to. One with no known range then adds nothing.
+- If a species was renamed, and the new name later came back for a lump that includes it, an earlier split stays undecided where only that lump is listed.
 - A lump's range isn't handed back to its parents. If it keeps a parent's name, or a later revision gives that name to another bird, the parent is known to have occurred only where the lump does and no other parent might, and to have been absent only where the lump is. Anywhere else, an earlier split that made it stays undecided. So list the other parents' ranges too.
 - If a lump kept a name and its other parent has no rows, its range can settle an earlier split only against that name. A sighting inside it stays ambiguous.
 - If a lump is split again into exactly its parents' old names, an earlier split uses the ranges that they have now. A lumped name that comes back in any other way is taken for another bird.

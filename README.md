@@ -38,6 +38,9 @@ wrongly. If the range table has names that are in no revision's `from` or `to`, 
 how many, as in `Range names in no revision: 1 (see report.txt).`, and carries on. A range name is
 always taken whole, brackets and all.
 
+If a species was renamed or split, you can keep the rows under its old name, and add others under
+the new ones. An earlier split uses them all.
+
 If a lump keeps one species' name, list the ranges of the others in it too. Where one of them
 occurs, or if its range is missing, the lump's rows can't show that the first species was there, and
 so they don't settle an earlier split in its favor.
@@ -167,8 +170,9 @@ Only tested, by examples and in part against a slow model of the output files:
 - That a name with brackets ends up as it would without them.
 - That revisions of one date keep the table's order.
 - Working out the range that a species had at the time of a split. That's also tested against
-  made-up histories whose true ranges are known. Just one step is proved: a lump's range is no
-  evidence for one of its species where the others' given ranges could account for it.
+  made-up histories whose true ranges are known, and so is the rule that a species isn't ruled out
+  where it's listed under a later name. Just one step is proved: a lump's range is no evidence for
+  one of its species where the others' given ranges could account for it.
 - The wording of a reason after its date, what's printed, and the report below its first two lines,
   including its life list and its range names.
 - That the period shown is the one that you asked for, that a wrong one is refused, and that a right

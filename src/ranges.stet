@@ -59,29 +59,56 @@ spec fn is_same_but_for_ranges(first: Revision, second: Revision) -> Bool {
   }
 }
 
+// Where a species was listed at some time. If part of it has no rows, its range is unknown, but the
+// rest still adds to the range of an ancestor that has rows of its own.
+data Extent { areas: Set<Area> = Set(), is_whole: Bool = false }
+type Extents = Map<Species, Extent>
+
+// Returns none if it's unknown.
+fn Extent.range(self) -> Range? {
+  if @is_whole { range_of(@areas.keys()) } else { none }
+}
+
+// Keeps what the species is known to have had, if it was lumped with others that had this range.
+fn Extent.apart_from(self, others: Range?) -> Extent {
+  Extent { areas: Set.of(share(@areas.keys(), others)), is_whole: @is_whole }
+}
+
 // The table gives each name's latest range, but a split needs the range that the name had at the
 // time. So this goes back through the revisions, and undoes each one's effect on the ranges.
-pub fn attach(take revisions: List<Revision>, take ranges: Ranges) -> List<Frozen<Revision>> {
+pub fn attach(take revisions: List<Revision>, ranges: Ranges) -> List<Frozen<Revision>> {
   proved require is_in_order(revisions.map(revision => revision.date))
   claim result.size == (old revisions).size
   claim every at, revision in result { is_same_but_for_ranges(revision, (old revisions)[at]) }
 
   sources = sources_of_each(revisions)
-  var made_later = Set<Species>()
+  var extents = Extents(), made_later = Set<Species>()
+  for species, areas in ranges { extents[species] = Extent { areas, is_whole: true } }
   for at in reverse 0..revisions.size {
     is_restoring = restores_lump(revisions[at], revisions[..at], sources)
-    edit revision = revisions[at]
-    if edit revision.change is :split(split) {
+    if edit revisions[at].change is :split(split) {
       for edit daughter in split.daughters {
-        if ranges.get(daughter.species) is some(areas) { daughter.range = range_of(areas.keys()) }
+        if extents.get(daughter.species) is some(extent) and extent.range() is some(range) {
+          daughter.range = range
+        }
       }
     }
 
-    undo(revision, sources[at], made_later, edit ranges)
+    // A new name may come back for a later lump. That's no evidence for the species that was
+    // renamed, but it's never ruled out where its new name is listed.
+    revision = revisions[at]
+    if new_name_from(revision, sources[at]) is some(name)
+        and made_later.has(name)
+        and ranges.get(name) is some(listed)
+        and stays_in_family(name, revisions[at + 1..]) {
+      extents.get_or_insert(name, Extent {}).areas.extend(share(listed.keys(), none))
+    }
+
+    undo(revision, sources[at], made_later, edit extents)
 
     // An earlier species with one of the new names was another bird, unless this brings it back.
     for product in revision.products() {
-      if not (is_restoring or sources[at].has(product)) { _ = ranges.swap_remove(product) }
+      if not (is_restoring or sources[at].has(product)) { _ = extents.swap_remove(product) }
     }
 
     made_later.extend(revision.products())
@@ -122,35 +149,59 @@ fn restores_lump(revision: Revision, earlier: [Revision], sources: [List<Species
   false
 }
 
-fn undo(revision: Revision, sources: [Species], made_later: Set<Species>, edit ranges: Ranges) {
+// Returns none unless the revision renames a species, with a name that wasn't in use.
+fn new_name_from(revision: Revision, sources: [Species]) -> Species? {
+  :lump(rename) = revision.change else return none
+  if sources.size == 1 and sources[0] != rename.species { rename.species } else { none }
+}
+
+// Whether the last species to have this name comes from the one that has it before these revisions.
+fn stays_in_family(name: Species, later: [Revision]) -> Bool {
+  var family: Set<Species> = Set.of([name]), is_in_family = true
+  for revision in later {
+    if revision.parents().any(parent => family.has(parent)) {
+      family.retain(species => not revision.revises(species))
+      family.extend(revision.products())
+    }
+
+    if revision.makes(name) { is_in_family = family.has(name) }
+  }
+
+  is_in_family
+}
+
+fn undo(revision: Revision, sources: [Species], made_later: Set<Species>, edit extents: Extents) {
   if revision.change is :lump(lump) and sources.size > 1 {
-    return undo_lump(lump.species, sources, made_later, edit ranges)
+    return undo_lump(lump.species, sources, made_later, edit extents)
   }
 
-  // A name's own rows describe it as it was here only if it's never used again.
-  parent = sources[0]
-  has_own_rows = revision.retires(parent) and not made_later.has(parent) and ranges.has(parent)
-  for joined in sources[1..] {
-    whole = ranges.get(joined) else continue
-    others = if has_own_rows { range_of(ranges[parent].keys()) } else { none }
-    ranges[joined] = Set.of(share(whole.keys(), others))
+  // A name's own rows describe it as it was here only if it's never used again. It also occurred
+  // wherever its products are known to, other than a lump with a species that was in use.
+  (parent, joined) = (sources[0], sources[1..])
+  has_own_rows = revision.retires(parent) and not made_later.has(parent) and extents.has(parent)
+  if has_own_rows {
+    added = combined(revision.products().filter(product => not joined.has(product)), extents)
+    extents[parent].areas.add_all(added.areas)
   }
 
-  if has_own_rows { return }
+  for species in joined {
+    whole = extents.get(species) else continue
+    extents[species] = whole.apart_from(if has_own_rows { extents[parent].range() } else { none })
+  }
 
-  // Before it was split or renamed, a species occurred wherever its products do.
-  combined = combined_range(revision.products(), ranges)
-  if combined is some(areas) { ranges[parent] = areas } else { _ = ranges.swap_remove(parent) }
+  // With no rows of its own, its range is known only if all its products' are.
+  if not has_own_rows { extents[parent] = combined(revision.products(), extents) }
 }
 
 // A lump's range covers all its members. One that has no rows of its own, because the lump or a
 // later revision took its name, gets only a share of it.
-fn undo_lump(lumped: Species, members: [Species], made_later: Set<Species>, edit ranges: Ranges) {
-  whole = ranges.swap_remove(lumped) else return
+fn undo_lump(lumped: Species, members: [Species], made_later: Set<Species>, edit extents: Extents) {
+  whole = extents.swap_remove(lumped) else return
   for member in members {
-    if ranges.has(member) or not (member == lumped or made_later.has(member)) { continue }
-    others = combined_range(members.filter(other => other != member), ranges)
-    ranges[member] = Set.of(share(whole.keys(), others.map(areas => range_of(areas.keys()))))
+    has_range = extents.get(member) is some(own) and own.is_whole
+    if has_range or not (member == lumped or made_later.has(member)) { continue }
+    others = combined(members.filter(other => other != member), extents)
+    extents[member] = whole.apart_from(others.range())
   }
 }
 
@@ -183,9 +234,16 @@ fn share(whole: [Area], others: Range?) -> List<Area> {
   })
 }
 
-// Returns none if any of the ranges is unknown.
-fn combined_range(listed: [Species], ranges: Ranges) -> Set<Area>? {
-  var areas = Set<Area>()
-  for species in listed { areas.add_all(try ranges.get(species)) }
-  areas
+fn combined(listed: [Species], extents: Extents) -> Extent {
+  var total = Extent { is_whole: true }
+  for species in listed {
+    if extents.get(species) is some(part) {
+      total.areas.add_all(part.areas)
+      total.is_whole = total.is_whole and part.is_whole
+    } else {
+      total.is_whole = false
+    }
+  }
+
+  total
 }

@@ -35,11 +35,36 @@ test "a name that survives a second split had the wider range before it" {
   expect range_of_a("A,x", [again]).is_empty()
 }
 
-test "a retired name has its own rows, or else the ranges of what it became" {
+test "a retired name has its own rows, and the ranges of what it became" {
   again = split("2010-01-01", "A", [daughter("C"), daughter("D")])
   rename = lump("2020-01-01", ["D"], "E")
   expect range_of_a("C,x\nE,y", [again, rename]) == ["x", "y"]
-  expect range_of_a("A,z\nC,x\nE,y", [again, rename]) == ["z"]
+  expect range_of_a("A,z\nC,x\nE,y", [again, rename]) == ["x", "y", "z"]
+}
+
+test "with rows of its own, it takes what's known of them, however many revisions later" {
+  later = [
+    split("2010-01-01", "A", [daughter("C"), daughter("D")]),
+    split("2020-01-01", "D", [daughter("E"), daughter("F")]),
+  ]
+  expect range_of_a("A,z\nE,y", later) == ["y", "z"]
+  expect range_of_a("C,x\nE,y", later).is_empty()
+}
+
+test "it doesn't take a lump's range, or that of another bird with its new name" {
+  rename = lump("2010-01-01", ["A"], "C")
+  later: List<Revision> = each(
+    [lump("2010-01-01", ["A", "E"], "D")],
+    [rename, lump("2020-01-01", ["C", "E"], "D")],
+    [lump("2005-01-01", ["E"], "D"), lump("2010-01-01", ["A"], "D")],
+    [lump("2005-01-01", ["E"], "D"), split("2010-01-01", "A", [daughter("C"), daughter("D")])],
+    [
+      lump("2010-01-01", ["A"], "D"),
+      lump("2015-01-01", ["D"], "E"),
+      lump("2020-01-01", ["F"], "D"),
+    ],
+  )
+  expect range_of_a("A,z\nD,y", later) == ["z"]
 }
 
 test "a retired name that comes back narrower had the wider range before" {
@@ -108,6 +133,18 @@ test "a lump's range isn't handed back by way of a name that came back or was in
   rows = "{rows_around_a}C,North\nE,South"
   expect verdict("North", rows, later) == unsure_of_a
   expect verdict("East", rows, later) == :only("B")
+}
+
+test "a renamed species isn't ruled out where its new name is listed, even for a later lump" {
+  later: List<Revision> = each(
+    [lump("2015-01-01", ["D", "E"], "D")],
+    [lump("2015-01-01", ["D", "E"], "F"), lump("2020-01-01", ["F", "G"], "D")],
+    [split("2015-01-01", "D", [daughter("E"), daughter("F")]), lump("2020-01-01", ["E", "F"], "D")],
+  )
+  rename = lump("2010-01-01", ["A"], "D")
+  rows = "A,West\nB,North\nB,East\nD,North"
+  expect verdict("North", rows, [rename] + later) == unsure_of_a
+  expect verdict("East", rows, [rename] + later) == :only("B")
 }
 
 test "a name that comes back for a wider lump has no earlier range" {
