@@ -932,3 +932,23 @@ test "and a split one where any of its species is, even if another has no range"
     ]
   })
 }
+
+test "invisible marks don't make another species or place" with scenarios {
+  sightings = """
+    2020-01-04,Merlin,US/Oregon
+    2020-01-05,Merlin\u{200e},US/Oregon
+    2020-01-06,Mer\u{ad}lin\u{200b} (male),US/Oregon
+    1999-01-09,\u{feff}Canada Goose,US/Oregon
+    1999-07-19,Winter Wren,Canada/Alberta
+    """
+  revision_rows = "2004-07-01,split,Canada Goose,Canada Goose; Cackling Goose,no\n{wren_split}"
+  range_rows = "Winter Wren,Canada/Alberta\nPacific Wren,Canada/Alberta\u{200e}"
+  with_tool(() => {
+    expect printed_for(sightings, revision_rows, range_rows) == [
+      "Life list: 3 species as recorded, 1 now (0 gained, 2 lost).",
+      "5 sightings: 3 unchanged, 0 changed, 2 ambiguous.",
+    ]
+    expect read_file("out/checklists.csv") is some(text)
+      and text.lines()[2] == "2020-01-05,Merlin\u{200e},US/Oregon,Merlin\u{200e},unchanged,,"
+  })
+}
