@@ -1,4 +1,4 @@
-import ./helpers { daughter, mistakes_in, split }
+import ./helpers { daughter, marks, mistakes_in, split }
 
 fn updated(text: Str) -> Text {
   var spellings = Spellings.new()
@@ -73,7 +73,7 @@ fn check_note(note: Str) {
   text = writer.take_text()
 
   breaks = ['\n', '\r']
-  first = note.char_list().first_where(c => breaks.has(c) or not c.is_space())
+  first = note.char_list().first_where(c => breaks.has(c) or not (c.is_space() or marks.has(c)))
   if note.char_list().any(c => breaks.has(c)) and first is some(',' | '\n' | '\r') {
     expect mistakes_in(() => updated(text)) is [only] and only.starts_with("2: write the cell out")
   } else {
@@ -89,7 +89,7 @@ test "any note is copied exactly, unless it's what ditto marks would make" (note
 test "so is every short one with commas, quotes and line breaks" {
   var notes: List<Text> = [""]
   for _ in 0..4 {
-    notes = notes.flat_map(start => "a \t,\"\n\r".char_list().map(next => "{start}{next}"))
+    notes = notes.flat_map(start => "a \t\u{200e},\"\n\r".char_list().map(next => "{start}{next}"))
     for note in notes { check_note(note) }
   }
 }
@@ -108,4 +108,19 @@ test "the output's own columns are refused" {
     == ["1: this file is already migrated, so use the original"]
   expect mistakes_in(() => updated("date,species,location,Reason"))
     == ["1: rename the column reason, which the output needs"]
+}
+
+test "a mark doesn't hide a doubt, or stand for the words outside brackets" {
+  mark = each(marks)
+  expect species_read_from("hawk (Buteo s{mark}p.)") == "hawk (Buteo sp.)"
+  expect species_read_from("{mark} (Taiga)") == "(Taiga)"
+}
+
+test "a name or a place with only marks is blank" {
+  blank = "{each(marks)} \u{200b}"
+  text = "date,species,location\n2001-01-01,{blank},w\n2001-01-01,Jay,w/{blank}"
+  expect mistakes_in(() => updated(text))
+    == ["2: species is blank", "3: location \"w/{blank}\" has a blank part"]
+  expect updated("date,species,location\n,{blank},\n2001-01-01,Old,{blank}").lines() is [_, row]
+    and row.ends_with("the sighting has no location.")
 }

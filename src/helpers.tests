@@ -5,6 +5,12 @@ import ./revisions { Lump, Revision }
 import ./sheet { Rejected }
 import ./splits { Area, Daughter, Split }
 
+// The invisible marks that names and places match without.
+pub const marks: List<Char> = (
+  "\u{ad}\u{200b}\u{200c}\u{200d}\u{200e}\u{200f}\u{202a}\u{202b}\u{202c}"
+    + "\u{202d}\u{202e}\u{2060}\u{2066}\u{2067}\u{2068}\u{2069}\u{feff}"
+).char_list()
+
 pub fn place(text: Str) -> Place { places.parse(text) else panic("that's a place") }
 
 pub fn daughter(species: Str, regions: [Str] = []) -> Daughter {

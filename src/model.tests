@@ -2,7 +2,7 @@
 // time by recursion, and shares no code with the program.
 import csv
 import ./checklists
-import ./helpers { day }
+import ./helpers { day, marks }
 import ./history { History, Period }
 import ./migration
 import ./names
@@ -573,11 +573,19 @@ fn revisions_file(table: [Row]) -> Text {
   "date,change,from,to,by_location\n" + table.map(row => row.line()).join("")
 }
 
-fn World.run(self, period: Period? = none) -> (Text, report.Report, Text) {
-  changes = revisions_file(@table)
-  homes = "species,region\n" + @homes.map(home => home.line()).join("")
-  seen = "date,species,location,named_on\n" + @sightings.map(each => each.lines()).join("")
+fn World.ranges_file(self) -> Text {
+  "species,region\n" + @homes.map(home => home.line()).join("")
+}
 
+fn World.sightings_file(self) -> Text {
+  "date,species,location,named_on\n" + @sightings.map(each => each.lines()).join("")
+}
+
+fn World.run(self, period: Period? = none) -> (Text, report.Report, Text) {
+  run_on(revisions_file(@table), @ranges_file(), @sightings_file(), period)
+}
+
+fn run_on(changes: Str, homes: Str, seen: Str, period: Period?) -> (Text, report.Report, Text) {
   var spellings = names.Spellings.new()
   listed = revision_table.read(changes, edit spellings)
   regions = ranges.read(homes, edit spellings)
@@ -667,6 +675,48 @@ test "the halves of a period have the same entries as the whole" (
   ]
   entries = periods.map(period => world.run(period).1.history.lines()[1..].map(line => copy line))
   expect entries[0] + entries[1] == entries[2]
+}
+
+type Mark = Int where 0 <= it < marks.size
+
+// Goes round and round `pattern`, which says what to put at each place in these columns' cells.
+fn with_marks(file: Str, columns: [Int], pattern: [Mark?]) -> Text {
+  var marked = "", column = 0
+  for at, c in file.char_list() {
+    if columns.has(column) and pattern[at % pattern.size] is some(mark) {
+      marked.push_char(marks[mark])
+    }
+
+    marked.push_char(c)
+    column = if c == '\n' { 0 } else if c == ',' { column + 1 } else { column }
+  }
+
+  marked
+}
+
+fn unmarked(text: Str) -> Text {
+  text.char_list().filter(c => not marks.has(c)).map(c => "{c}").join("")
+}
+
+test "invisible marks in any names and places are copied, and change nothing else" (
+  drawn: [Row; 8],
+  homes: [Home; 9],
+  sightings: List<Seen>,
+  pattern: [Mark?; 7],
+) {
+  world = World.of(drawn, homes, sightings)
+  period = Period { since: day("2000-01-01"), until: none }
+  (plain_text, plain, plain_list) = world.run(period)
+  changes = with_marks(revisions_file(world.table), [2, 3], pattern)
+  seen = with_marks(world.sightings_file(), [1, 2], pattern)
+  (text, written, list) =
+    run_on(changes, with_marks(world.ranges_file(), [0, 1], pattern), seen, period)
+
+  expect unmarked(text) == plain_text and unmarked(list) == plain_list
+  expect (written.summary, written.history, written.warning)
+    == (plain.summary, plain.history, plain.warning)
+  typed = csv.rows(seen, ',')[1..].filter(row => row[0] != "")
+  expect csv.rows(text, ',')[1..].map(row => (row[4], row[2])) == typed.map(row => (row[1], row[2]))
 }
 
 test "a table is refused if any revision is in it twice, wherever and however it's written" (

@@ -1,3 +1,5 @@
+import ./helpers { marks }
+
 test "case, spaces and apostrophes don't make a new species" {
   var spellings = Spellings.new()
   expect spellings.species(" Cassin's Vireo ") == "Cassin's Vireo"
@@ -70,4 +72,17 @@ test "a marker counts wherever it's a word of its own, and never as part of a lo
 
 test "a sign of doubt counts anywhere, even inside a word" (before: Text, after: Text) {
   expect not is_one_species("{before}{each("/", ";", "×", "?")}{after}")
+}
+
+test "a name matches without just the invisible marks" {
+  for code in 0..=0xffff {
+    c = Char.of(u32(code)) else continue
+    if code is 0x2100..=0xfdff { continue }
+    expect (key("Mer{c}lin") == "merlin") == marks.has(c)
+  }
+}
+
+test "a mark hides no accent or space" {
+  mark = each(marks)
+  expect key("{mark} Ru{mark}\u{308}ppell's {mark} Vulture {mark}") == key("Rüppell's Vulture")
 }

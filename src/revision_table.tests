@@ -27,7 +27,9 @@ test "a malformed revision is refused" {
     ("split,A,B,", "a split is to two or more species, with ; between them"),
     ("split,A,B;b,", "to lists B twice"),
     ("split,A,B;C;,", "to lists a blank name"),
+    ("split,A,B;C; \u{200e},", "to lists a blank name"),
     ("split,,B;C,", "from is blank"),
+    ("split,\u{feff},B;C,", "from is blank"),
     ("split,A,B;C,maybe", "by_location \"maybe\" isn't yes, no or blank"),
     ("lump,A,B,", "a lump is from two or more species, with ; between them"),
     ("lump,A;B,C;D,", "a lump is to one species"),

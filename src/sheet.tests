@@ -40,7 +40,7 @@ fn lines_read(text: Str) -> List<Size> {
 
 test "wherever a lone quote is typed, the file is refused or each typed row is read" {
   (header, ending) = (each("a,b", "a,\"", "\",b"), each("\n", "\r\n"))
-  cells = ["", "x", "\"", "\" ", "\"\u{a0}", "\"x, y\""]
+  cells = ["", "x", "\"", "\" ", "\"\u{a0}", "\"\u{200e}", "\"x, y\""]
   rows = cells.flat_map(first => cells.map(second => "{first},{second}"))
   for second in rows {
     for third in rows {
