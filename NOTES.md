@@ -21,9 +21,11 @@
 14. Its numbers run from 1 with no gaps, and its dates never go backwards.
 15. A lone `"` in a cell never hides one of my rows.
 16. No split rules a species out where my table lists it under a new name that a rename gave it.
+17. Invisible marks never change a sighting's candidates or my life count.
 
 ## Other rules
 - Names and places match regardless of case, extra spaces and the curl of an apostrophe or ʻokina. Accents and hyphens count. A changed name is spelled as it first appears in the revisions.
+- A species is spelled without its invisible marks. They're ignored in headings and after a ditto mark too, and any cell with nothing else is blank. A date, `change` or `by_location` that has one in it is a mistake.
 - Brackets may be nested, and each one ends a word. The words outside them are joined by single spaces, while a name with no brackets keeps the spacing that it was first written with.
 - In the report, an uncertain sighting's own line has its name as written if brackets were left out of its species. A name that's taken whole is spelled there as it first appears in the three files.
 - A name that no revision mentions is kept and counted, so a misspelled one counts as its own species.

@@ -30,6 +30,10 @@ are written as 2010-07-31. The files in example/ show each one, though their ran
 | | `by_location` | `yes` if location can decide this split, and otherwise `no` or blank |
 | ranges | `species`, `region` | One place where the species occurs. List them all, one to a row |
 
+Names and places match as if the invisible marks that come with pasted text weren't there. Those are
+U+00AD, U+200B to U+200F, U+202A to U+202E, U+2060, U+2066 to U+2069 and U+FEFF. A name or a place
+with nothing else is blank. Your cells are still copied exactly.
+
 A place is a path from wide to narrow, such as `US/Oregon/Sauvie Island`, with any levels that you
 like. A species occurs at a location if either the location or one of its regions is inside the
 other. So a sighting in plain `US` is checked against every region in the US. A species is taken to
@@ -134,7 +138,8 @@ and not a name such as "gull sp."
 
 Proved:
 - Each row of your sightings file that isn't blank is in checklists.csv once, in order, with its
-  original name and every other cell. A row is blank if its cells hold only spaces.
+  original name and every other cell. A row is blank if its cells hold only spaces and invisible
+  marks.
 - Given its species' ranges at the time, a split picks one of them exactly when `by_location` is
   `yes`, the sighting has a location, every candidate has a range, one is known to occur there and
   no other might. It never rules out one that might occur there.
@@ -164,8 +169,8 @@ Proved:
 
 Only tested, by examples and in part against a slow model of the output files:
 - Reading your files: that a valid one is accepted, that no range row is missed, each row's line
-  number, and what its cells mean. That includes which spellings match, which names aren't one
-  species, and that a sighting with no `named_on` was named on its `date`.
+  number, and what its cells mean. That includes which spellings match, which marks are ignored,
+  which names aren't one species, and that a sighting with no `named_on` was named on its `date`.
 - That ditto marks are refused, and so hide no row. The proofs are about rows as CSV divides them.
 - That a name with brackets ends up as it would without them.
 - That revisions of one date keep the table's order.

@@ -694,8 +694,10 @@ fn with_marks(file: Str, columns: [Int], pattern: [Mark?]) -> Text {
   marked
 }
 
-fn unmarked(text: Str) -> Text {
-  text.char_list().filter(c => not marks.has(c)).map(c => "{c}").join("")
+fn unmarked_cells(file: Str) -> List<List<Text>> {
+  csv.rows(file, ',').map(row => {
+    row.map(cell => cell.char_list().filter(c => not marks.has(c)).map(c => "{c}").join(""))
+  })
 }
 
 test "invisible marks in any names and places are copied, and change nothing else" (
@@ -712,7 +714,8 @@ test "invisible marks in any names and places are copied, and change nothing els
   (text, written, list) =
     run_on(changes, with_marks(world.ranges_file(), [0, 1], pattern), seen, period)
 
-  expect unmarked(text) == plain_text and unmarked(list) == plain_list
+  expect unmarked_cells(text) == csv.rows(plain_text, ',')
+  expect unmarked_cells(list) == csv.rows(plain_list, ',')
   expect (written.summary, written.history, written.warning)
     == (plain.summary, plain.history, plain.warning)
   typed = csv.rows(seen, ',')[1..].filter(row => row[0] != "")

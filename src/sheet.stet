@@ -32,18 +32,18 @@ pub spec fn rows_of(text: Str) -> List<Cells> { csv.table_of(csv.without_bom(tex
 
 pub spec fn without_blanks(rows: [Cells]) -> [Cells] { rows.filter(row => not is_blank(row)) }
 
-// No real cell is over the size limit, but `trim` can't be given one that is.
+// No real cell is over the size limit, but `names.is_blank` can't be given one that is.
 spec fn is_blank(row: Cells) -> Bool {
   opaque
   every cell in row {
-    cell.size <= Size.max_items() and cell.utf8() is some(text) and unicode.trim(text).is_empty()
+    cell.size <= Size.max_items() and cell.utf8() is some(text) and names.is_blank(text)
   }
 }
 
-fn has_only_spaces(cells: [Text]) -> Bool {
+fn has_only_blanks(cells: [Text]) -> Bool {
   claim result == is_blank(cells)
 
-  cells.all(cell => unicode.trim(cell).is_empty())
+  cells.all(cell => names.is_blank(cell))
 }
 
 const ditto_mistake = "write the cell out, since a ditto mark (\") joins this row to the next"
@@ -53,7 +53,7 @@ const ditto_mistake = "write the cell out, since a ditto mark (\") joins this ro
 fn has_ditto(cells: [Text]) -> Bool {
   cells.any(cell => {
     if not cell.has('\n') and not cell.has('\r') { return false }
-    (spaces, rest) = unicode.split_prefix_where(cell, c => c.is_space())
+    (spaces, rest) = unicode.split_prefix_where(cell, names.is_space_or_mark)
     spaces.has('\n') or spaces.has('\r') or rest.starts_with(",")
   })
 }
@@ -126,7 +126,7 @@ pub fn Sheet.next_row(edit self) -> Bool {
       continue
     }
 
-    if has_only_spaces(cells) { continue }
+    if has_only_blanks(cells) { continue }
     if cells.size == @header.size { return true }
     @note(@row().mistake("expected {@header.size} cells, but found {cells.size}"))
   }
@@ -165,7 +165,7 @@ pub fn Row.mistake(self, message: Str) -> Mistake { Mistake { line: @line, messa
 // Returns the trimmed cell, or none if it's blank or the sheet has no such column.
 pub fn Row.optional(self, column: Str) -> Str? {
   cell = unicode.trim(@cells[try @columns.get(column)])
-  if cell.is_empty() { none } else { cell }
+  if names.is_blank(cell) { none } else { cell }
 }
 
 pub fn Row.required(self, column: Str) -> Str {
