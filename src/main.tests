@@ -952,3 +952,35 @@ test "invisible marks don't make another species or place" with scenarios {
       and text.lines()[2] == "2020-01-05,Merlin\u{200e},US/Oregon,Merlin\u{200e},unchanged,,"
   })
 }
+
+test "a lump that kept a name and is split back doesn't unsettle an earlier split" with scenarios {
+  revision_rows = """
+    2000-01-01,split,Old,A;B,yes
+    2010-01-01,lump,A;C,A,
+    2020-01-01,split,A,A;C,yes
+    """
+  with_tool(() => {
+    expect printed_for("1990-05-01,Old,East", revision_rows, "A,West\nB,East\nC,East") == [
+      "Life list: 1 species as recorded, 1 now (1 gained, 1 lost).",
+      "1 sighting: 0 unchanged, 1 changed, 0 ambiguous.",
+    ]
+  })
+}
+
+test "nor its entry in the history" with scenarios {
+  revision_rows = """
+    2000-01-01,split,A,A;B,yes
+    2010-01-01,lump,A;B,A,
+    2020-01-01,split,A,A;B,yes
+    """
+  period = "--until 2005-01-01"
+  with_tool(() => {
+    expect printed_for("1990-05-01,A,East", revision_rows, "A,West\nB,East", period: period) == [
+      "Life list: 1 species as recorded, 1 now (1 gained, 1 lost).",
+      "1 sighting: 0 unchanged, 1 changed, 0 ambiguous.",
+      "History until 2005-01-01: 0 species before, 1 after (sightings +1, splits +0, lumps +0, renames +0).",
+      "  1990-05-01 sighting on line 2: +A = 1",
+      "  2000-01-01 split of A: +B; -A = 1",
+    ]
+  })
+}
