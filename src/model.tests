@@ -158,33 +158,40 @@ fn World.members(self, at: Int) -> List<Bird> {
   })
 }
 
-// The rows before `at` that made `bird`, from the latest back through any renames.
-fn World.line_of(self, bird: Bird, at: Int) -> List<Int> {
-  latest = @rows[..at].find_last_where(row => row.targets().has(bird)) else return []
-  if not @rows[latest].is_split and @members(latest) is [renamed] {
-    return [latest] + @line_of(renamed, latest)
-  }
-
-  [latest]
+// The lump that `bird` is, just before row `at`, whatever it has been called since.
+fn World.lump_behind(self, bird: Bird, at: Int) -> Int? {
+  latest = try @rows[..at].find_last_where(row => row.targets().has(bird))
+  if @rows[latest].is_split { return @lump_behind(bird, try @lump_split_back(latest)) }
+  if @members(latest) is [renamed] { @lump_behind(renamed, latest) } else { latest }
 }
 
-// Whether row `at` gives a lump's members their names back, which no other bird has had since.
-fn World.restores_lump(self, at: Int) -> Bool {
+// The lump that row `at` splits into exactly its members' old names.
+fn World.lump_split_back(self, at: Int) -> Int? {
   row = @rows[at]
-  line = @line_of(row.one, at)
-  origin = line.last() else return false
-  row.is_split
-    and not @rows[origin].is_split
-    and Set.of(@members(origin)) == Set.of(row.many)
-    and row.many.all(bird => line.has(max(@line_of(bird, at).first() else 0, origin)))
+  if not row.is_split or @members(at) != [row.one] { return none }
+  origin = try @lump_behind(row.one, at)
+  if Set.of(@members(origin)) == Set.of(row.many) { origin } else { none }
+}
+
+// If row `at` lumps the bird and is split back, the bird is what it is again before this later row.
+// But if it has no range there and the lump has one, it's treated as any lumped bird is.
+fn World.resumes_at(self, bird: Bird, at: Int) -> Int? {
+  if at == @rows.size or not @is_lump(at) or not @members(at).has(bird) { return none }
+  for later in at + 1..@rows.size {
+    if @lump_split_back(later) != at { continue }
+    if @is_known(bird, later + 1) or not @is_known(@rows[at].one, at + 1) { return later + 1 }
+  }
+
+  none
 }
 
 fn World.is_lump(self, at: Int) -> Bool { not @rows[at].is_split and @members(at).size > 1 }
 
-// Whether the bird's range after row `at` is also one that it had before.
+// Whether the bird's own later range is also one that it had before row `at`.
 fn World.keeps_range(self, bird: Bird, at: Int) -> Bool {
   row = @rows[at]
-  if not @members(at).has(bird) { return not row.targets().has(bird) or @restores_lump(at) }
+  if @resumes_at(bird, at) is not none { return true }
+  if not @members(at).has(bird) { return not row.targets().has(bird) }
   if row.targets().has(bird) { return false }
 
   is_gone = not @rows[at..].any(each => each.targets().has(bird))
@@ -206,6 +213,7 @@ fn World.heirs(self, bird: Bird, at: Int) -> List<Bird> {
 
 // Whether the bird's whole range is known, just before row `at`.
 fn World.is_known(self, bird: Bird, at: Int) -> Bool {
+  if @resumes_at(bird, at) is some(later) { return @is_known(bird, later) }
   if at == @rows.size { return @homes.any(home => home.bird == bird) }
   if @keeps_range(bird, at) { return @is_known(bird, at + 1) }
   heirs = @heirs(bird, at)
@@ -214,6 +222,7 @@ fn World.is_known(self, bird: Bird, at: Int) -> Bool {
 
 // Where the table says that the bird may have occurred, just before row `at`.
 fn World.range(self, bird: Bird, at: Int) -> List<Area> {
+  if @resumes_at(bird, at) is some(later) { return @range(bird, later) }
   if at == @rows.size {
     return @homes.filter(home => home.bird == bird).map(home => home.area)
   }
@@ -231,6 +240,7 @@ fn World.range(self, bird: Bird, at: Int) -> List<Area> {
 // Whether the bird surely occurred `here` just before row `at`. `rivals` has the homes of the birds
 // that it has been lumped with on the way.
 fn World.is_sure(self, bird: Bird, here: Area, at: Int, rivals: [Area]) -> Bool {
+  if @resumes_at(bird, at) is some(later) { return @is_sure(bird, here, later, rivals) }
   row = @rows.get(at) else return @range(bird, at).any(home => {
     meets(home, here) and not rivals.any(rival => meets(rival, home) and meets(rival, here))
   })
@@ -599,11 +609,7 @@ fn run_on(changes: Str, homes: Str, seen: Str, period: Period?) -> (Text, report
   (checklists.write(recorded.layout, migrated), written, list.text)
 }
 
-test "the checklists and the report match the model" (
-  drawn: [Row; 8],
-  homes: [Home; 9],
-  sightings: List<Seen>,
-) {
+fn check_matches_model(drawn: [Row], homes: [Home], sightings: [Seen]) {
   world = World.of(drawn, homes, sightings)
   (text, written, _) = world.run()
   rows = csv.rows(text, ',')
@@ -628,6 +634,37 @@ test "the checklists and the report match the model" (
   warning = "Range names in no revision: {unused} (see report.txt).\n"
   expect written.warning == if unused == 0 { "" } else { warning }
   expect checklists.looks_written(text) and report.looks_written(written.text)
+}
+
+test "the checklists and the report match the model" (
+  drawn: [Row; 8],
+  homes: [Home; 9],
+  sightings: List<Seen>,
+) {
+  check_matches_model(drawn, homes, sightings)
+}
+
+// Drawn rows seldom do this by chance.
+test "so do those of a table whose lumps are split back" (
+  first: Row,
+  drawn: [Row; 4],
+  homes: [Home; 9],
+  area: Area,
+) {
+  lumps = drawn.map(row => Row { ..row, year: 2001, is_split: false })
+  undoing = lumps.reversed().map(row => Row { ..row, year: 2002, is_split: true })
+  seen = Seen {
+    year: 2000,
+    named_in: none,
+    bird: first.one,
+    aside: none,
+    area,
+    typing: :plain,
+    is_after_blank: false,
+  }
+
+  opening = Row { ..first, year: 2000, is_split: true, is_marked: true }
+  check_matches_model([opening] + lumps + undoing, homes, [seen])
 }
 
 test "so does the history of any period, which leaves all the rest as it was" (

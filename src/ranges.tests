@@ -193,3 +193,61 @@ test "a restored name's range isn't given to a bird that had the name in between
   :split(found) = attached[1].change else panic("that's a split")
   expect found.decide(place("West")) == :undecided(:several_occur(["A", "B"]))
 }
+
+type Bird = a | b | c | e | g | q
+type Site = north | south | east
+data Home { bird: Bird, site: Site }
+
+// What may happen between a lump of A and C and its splitting back.
+type LumpName = a | c | d | h
+
+type Meanwhile =
+  | renamed(LumpName)
+  | lumped_again(keeps_name: Bool)  // with E, and split back
+  | name_lent(LumpName)             // to another bird, which gives it up again
+
+fn lumped_and_split_back(first_name: LumpName, meanwhile: [Meanwhile]) -> List<Revision> {
+  var name = first_name.name.upper_ascii()
+  var made: List<Revision> = [lump("2010-01-01", ["A", "C"], name)]
+  for at, event in meanwhile {
+    match event {
+      :renamed(next) => {
+        made.push(lump("2010-01-01", [name], next.name.upper_ascii()))
+        name = next.name.upper_ascii()
+      }
+      :lumped_again(keeps_name) => {
+        wider = if keeps_name { copy name } else { "Wider" }
+        made.push(lump("2010-01-01", [name, "E"], wider))
+        made.push(split("2010-01-01", wider, [daughter("E"), daughter(name)]))
+      }
+      :name_lent(free) => {
+        lent = free.name.upper_ascii()
+        if lent == name { continue }
+        made.push(lump("2010-01-01", ["Other {at}"], lent))
+        made.push(lump("2010-01-01", [lent], "Another {at}"))
+      }
+    }
+  }
+
+  made + [split("2010-01-01", name, [daughter("C"), daughter("A")])]
+}
+
+test "a lump that's split back changes no earlier verdict, whatever it was called meanwhile" (
+  first_name: LumpName,
+  meanwhile: List<Meanwhile>,
+  homes: [Home; 7],
+) {
+  rows = homes.map(home => "{home.bird.name.upper_ascii()},{home.site.name}").join("\n")
+  earlier: List<Revision> = each(
+    [split("2000-01-01", "Old", [daughter("A"), daughter("B")])],
+    [split("2000-01-01", "Old", [daughter("A"), daughter("C")])],
+    [split("2000-01-01", "Old", [daughter("Q"), daughter("B")]), lump("2005-01-01", ["Q"], "A")],
+  )
+  later: List<Revision> = each([], [split("2020-01-01", "A", [daughter("A"), daughter("G")])])
+  with_lump = earlier + lumped_and_split_back(first_name, meanwhile) + later
+  :split(found) = attach(with_lump, read_rows(rows))[0].change else panic("that's a split")
+  :split(plain) = attach(earlier + later, read_rows(rows))[0].change else panic("that's a split")
+  for site in Site.all {
+    expect found.decide(place(site.name)) == plain.decide(place(site.name))
+  }
+}
