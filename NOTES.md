@@ -41,7 +41,7 @@
 - If a species was renamed, and the new name later came back for a lump that includes it, an earlier split stays undecided where only that lump is listed.
 - A lump's range isn't handed back to its parents. If it keeps a parent's name, or a later revision gives that name to another bird, the parent is known to have occurred only where the lump does and no other parent might, and to have been absent only where the lump is. Anywhere else, an earlier split that made it stays undecided. So list the other parents' ranges too.
 - If a lump kept a name and its other parent has no rows, its range can settle an earlier split only against that name. A sighting inside it stays ambiguous.
-- If a lump is split again into exactly its parents' old names, an earlier split uses the ranges that they have now. A lumped name that comes back in any other way is taken for another bird.
+- If a lump is split again into exactly its parents' old names, it has its old boundary, so an earlier split uses the ranges that they have now. That outranks the two rules above, whatever the lump was called meanwhile, and even if it went into another lump that was split back. A lumped name that comes back in any other way is taken for another bird.
 - A rename or split into a name that no earlier revision mentions makes a new species, even if the sightings already use that name.
 - For ranges, a revision into a name that an earlier one left in use, such as renaming C as A, is a lump with that species.
 - A revision of a name that an earlier one retired is a mistake, unless the name has come back. So is a second row with the same date, `from` and `to`.

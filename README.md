@@ -47,7 +47,8 @@ the new ones. An earlier split uses them all.
 
 If a lump keeps one species' name, list the ranges of the others in it too. Where one of them
 occurs, or if its range is missing, the lump's rows can't show that the first species was there, and
-so they don't settle an earlier split in its favor.
+so they don't settle an earlier split in its favor. That doesn't apply once the lump is split back
+into exactly its parents' old names.
 
 A split may keep the old name for one of its species. A Winter Wren that you saw after the 2010
 split is taken to be the new Winter Wren, and is left alone. Use `named_on` if you were still using
@@ -120,8 +121,8 @@ With `--until`, your life list on that day follows. All other results stay the s
   before its words and never closes it still takes in the rows up to the next `"`.
 - Names are never worked backwards, so a sighting joins the history on the later of its `date` and
   `named_on`. A bird that you saw in 1999 and named in 2021 isn't on your list for 2020.
-- A lump that's split back under its old names is taken to have its old boundary. If the line has
-  moved, that can settle a sighting wrongly.
+- A lump that's split back under its parents' old names is taken to have its old boundary, whatever
+  it was called meanwhile. If the line has moved, that can settle a sighting wrongly.
 - A species that joins an existing one has to be written as a lump. Otherwise the existing one's
   whole range can settle an earlier split wrongly.
 - "Mallard (Domestic type)" counts as Mallard, and "Red-tailed Hawk (calurus/alascensis)" doesn't

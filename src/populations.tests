@@ -67,9 +67,8 @@ fn History.take_step(edit self, step: Step) {
     latest = @revisions.last_where(each => each.revises(name) or each.makes(name))
     joins_unlisted = latest is none and not sites_of(now, name).is_empty()
     redraws_lump = step is :split(parent, ..)
-      and latest is some(earlier)
-      and earlier.retires(name)
-      and earlier.change is :lump(_)
+      and sites_of(now, name).is_empty()
+      and @revisions.any(earlier => earlier.retires(name) and earlier.change is :lump(_))
       and @redraws(parent, next)
     if joins_unlisted or redraws_lump { return }
   }
@@ -116,14 +115,25 @@ test "a split picks a species only where it alone lived at the time" (
   }
 }
 
-// The names that population `at` has from era `first` on, each with its era, until it's lumped.
+// Whether `name` is a lump that's new in this era, and a later split has just its members' names.
+fn History.is_split_back(self, name: Name, era: Int) -> Bool {
+  var members = Set<Text>()
+  for at, each in @eras[era] {
+    if each.name == name { members.add(@eras[era - 1][at].name.name) }
+  }
+
+  @revisions[era..].any(later => later.change is :split(_) and Set.of(later.products()) == members)
+}
+
+// The names that population `at` has from era `first` on, each with its era, until it's lumped. A
+// lump that keeps its name doesn't count, unless that's split back.
 fn History.names_of(self, at: Int, first: Int) -> List<(Name, Int)> {
   var found: List<(Name, Int)> = [(@eras[first][at].name, first)]
   for era in first + 1..@eras.size {
     (was, now) = (@eras[era - 1][at].name, @eras[era][at].name)
     is_lumped =
       @revisions[era - 1].parents().size > 1 or sites_of(@eras[era - 1], now.name).size > 0
-    if now != was and is_lumped { break }
+    if (now != was and is_lumped) or @is_split_back(now, era) { break }
     found.push((now, era))
   }
 

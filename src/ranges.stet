@@ -82,10 +82,10 @@ pub fn attach(take revisions: List<Revision>, ranges: Ranges) -> List<Frozen<Rev
   claim every at, revision in result { is_same_but_for_ranges(revision, (old revisions)[at]) }
 
   sources = sources_of_each(revisions)
-  var extents = Extents(), made_later = Set<Species>()
+  split_back = lumps_split_back(revisions, sources)
+  var extents = Extents(), restored = Map<Size, Extents>(), made_later = Set<Species>()
   for species, areas in ranges { extents[species] = Extent { areas, is_whole: true } }
   for at in reverse 0..revisions.size {
-    is_restoring = restores_lump(revisions[at], revisions[..at], sources)
     if edit revisions[at].change is :split(split) {
       for edit daughter in split.daughters {
         if extents.get(daughter.species) is some(extent) and extent.range() is some(range) {
@@ -94,9 +94,14 @@ pub fn attach(take revisions: List<Revision>, ranges: Ranges) -> List<Frozen<Rev
       }
     }
 
+    // These are kept until the lump is reached, since their names may mean other birds in between.
+    revision = revisions[at]
+    if split_back[at] is some(lump) {
+      restored[lump] = Map.of(sources[lump], member => (member, combined([member], extents)))
+    }
+
     // A new name may come back for a later lump. That's no evidence for the species that was
     // renamed, but it's never ruled out where its new name is listed.
-    revision = revisions[at]
     if new_name_from(revision, sources[at]) is some(name)
         and made_later.has(name)
         and ranges.get(name) is some(listed)
@@ -104,11 +109,11 @@ pub fn attach(take revisions: List<Revision>, ranges: Ranges) -> List<Frozen<Rev
       extents.get_or_insert(name, Extent {}).areas.extend(share(listed.keys(), none))
     }
 
-    undo(revision, sources[at], made_later, edit extents)
+    undo(revision, sources[at], restored.swap_remove(at), made_later, edit extents)
 
-    // An earlier species with one of the new names was another bird, unless this brings it back.
+    // An earlier species with one of the new names was another bird.
     for product in revision.products() {
-      if not (is_restoring or sources[at].has(product)) { _ = extents.swap_remove(product) }
+      if not sources[at].has(product) { _ = extents.swap_remove(product) }
     }
 
     made_later.extend(revision.products())
@@ -130,23 +135,43 @@ fn sources_of_each(revisions: [Revision]) -> List<List<Species>> {
   sources
 }
 
-// Whether the revision splits a lump back into exactly the species that went into it. The lump may
-// have been renamed in between, but no other bird may have had one of their names.
-fn restores_lump(revision: Revision, earlier: [Revision], sources: [List<Species>]) -> Bool {
-  :split(split) = revision.change else return false
-  products = revision.products()
-  var lumped = copy split.parent
-  for at, each in reverse earlier {
-    if each.makes(lumped) {
-      if each.change is :split(_) { return false }
-      [renamed] = sources[at] else return Set.of(sources[at]) == Set.of(products)
-      lumped = renamed
-    } else if products.any(product => each.makes(product)) {
-      return false
+// For each revision, returns the position of the lump that it splits back into exactly the species
+// that went into it, if any.
+fn lumps_split_back(revisions: [Revision], sources: [List<Species>]) -> List<Size?> {
+  var found = List<Size?>()
+  for at, revision in revisions {
+    lump = if revision.change is :split(split) and sources[at].size == 1 {
+      lump_behind(split.parent, revisions[..at], sources, found)
+    } else {
+      none
     }
+
+    is_exact = lump is some(made_at) and Set.of(sources[made_at]) == Set.of(revision.products())
+    found.push(if is_exact { lump } else { none })
   }
 
-  false
+  found
+}
+
+// Returns the position of the lump that made a species. It may have been renamed since, or have
+// gone into another lump that was split back.
+fn lump_behind(
+  species: Species,
+  earlier: [Revision],
+  sources: [List<Species>],
+  split_back: [Size?],
+) -> Size? {
+  var name = copy species, end = earlier.size
+  loop {
+    at = try earlier[..end].find_last_where(each => each.makes(name))
+    if earlier[at].change is :split(_) {
+      end = try split_back[at]
+    } else {
+      [renamed] = sources[at] else return at
+      name = renamed
+      end = at
+    }
+  }
 }
 
 // Returns none unless the revision renames a species, with a name that wasn't in use.
@@ -170,9 +195,17 @@ fn stays_in_family(name: Species, later: [Revision]) -> Bool {
   is_in_family
 }
 
-fn undo(revision: Revision, sources: [Species], made_later: Set<Species>, edit extents: Extents) {
+// `restored` is none unless it's a lump that's split back, and then has its members as they were
+// after that.
+fn undo(
+  revision: Revision,
+  sources: [Species],
+  restored: Extents?,
+  made_later: Set<Species>,
+  edit extents: Extents,
+) {
   if revision.change is :lump(lump) and sources.size > 1 {
-    return undo_lump(lump.species, sources, made_later, edit extents)
+    return undo_lump(lump.species, sources, restored, made_later, edit extents)
   }
 
   // A name's own rows describe it as it was here only if it's never used again. It also occurred
@@ -195,8 +228,19 @@ fn undo(revision: Revision, sources: [Species], made_later: Set<Species>, edit e
 
 // A lump's range covers all its members. One that has no rows of its own, because the lump or a
 // later revision took its name, gets only a share of it.
-fn undo_lump(lumped: Species, members: [Species], made_later: Set<Species>, edit extents: Extents) {
+fn undo_lump(
+  lumped: Species,
+  members: [Species],
+  restored: Extents?,
+  made_later: Set<Species>,
+  edit extents: Extents,
+) {
   whole = extents.swap_remove(lumped) else return
+  if restored is some(old_boundary) {
+    for member, extent in old_boundary { extents[member] = extent }
+    if not whole.is_whole { return }
+  }
+
   for member in members {
     has_range = extents.get(member) is some(own) and own.is_whole
     if has_range or not (member == lumped or made_later.has(member)) { continue }

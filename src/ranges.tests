@@ -116,7 +116,7 @@ test "a lump's range stays in doubt through later revisions" {
   (later, rows) = each(
     (lump("2020-01-01", ["A"], "D"), "D,West\nD,North\nB,East\nC,North"),
     (lump("2020-01-01", ["A", "D"], "A"), "{rows_around_a}C,North\nD,South"),
-    (split("2020-01-01", "A", [daughter("A"), daughter("C")]), "A,West\nB,East\nC,North"),
+    (split("2020-01-01", "A", [daughter("A"), daughter("D")]), "A,West\nB,East\nC,North\nD,North"),
   )
   expect verdict("North", rows, [a_takes_in_c(), later]) == unsure_of_a
   expect verdict("West", rows, [a_takes_in_c(), later]) == :only("A")
@@ -159,6 +159,22 @@ test "a lump that's split again gives its parents their own ranges" {
   ]
   expect verdict("West", "A,West\nB,East\nC,East", later) == :only("A")
   expect verdict("East", "A,West\nB,East\nC,East", later) == :only("B")
+}
+
+test "so does one that kept a parent's name" {
+  later = [a_takes_in_c(), split("2020-01-01", "A", [daughter("A"), daughter("C")])]
+  rows = "A,West\nB,East\nC,North"
+  expect verdict("North", rows, later) == :undecided(:none_occurs)
+  expect verdict("West", rows, later) == :only("A")
+}
+
+test "or that was renamed, whose rows then aren't that parent's" {
+  later = [
+    a_takes_in_c(),
+    lump("2015-01-01", ["A"], "D"),
+    split("2020-01-01", "D", [daughter("A"), daughter("C")]),
+  ]
+  expect verdict("East", "A,West\nB,East\nC,North\nD,East", later) == :only("B")
 }
 
 test "so does one that was renamed in between" {
