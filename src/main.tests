@@ -984,3 +984,28 @@ test "nor its entry in the history" with scenarios {
     ]
   })
 }
+
+test "an earlier result or list is replaced, whatever bytes follow its first line" (bytes: List<u8>)
+    with scenarios {
+  path = each("life.csv", "out/checklists.csv", "out/report.txt")
+  with_tool(() => {
+    expect run_command("{command} --list life.csv").exit_code == 0
+    written = read_file_bytes(path) else panic("the run wrote it")
+    first_line = written[..written.find_or_end('\n')]
+
+    // The ü is as a spreadsheet saves it in Windows-1252.
+    write_file(path, concat([first_line, "\n", bytes, "9,R", [0xfc], "ppell's Vulture"]))
+    expect run_command("{command} --list life.csv").exit_code == 0
+    expect read_file_bytes(path) == written
+  })
+}
+
+test "but an input still has to be UTF-8" with scenarios {
+  name = each("revisions.csv", "ranges.csv", "seen.csv")
+  with_tool(() => {
+    had = read_file_bytes(name) else panic("it's there")
+    write_file(name, had + [0xfc])
+    expect run_command(command).exit_code == 2
+    expect read_file("out/report.txt") is none
+  })
+}
