@@ -1,7 +1,6 @@
 # Notes
 
 ## Open questions about the spec
-- Should `--list` replace a file that isn't an earlier list? The ticket says that an existing FILE is replaced, but rule 7 says that my own files never are, and `--list` could name last year's sightings by a slip. For now rule 7 wins, so a list that was typed by hand under other headings has to be moved or deleted once.
 - Does rule 16 cover a rename into a name that's already in use, such as C renamed A? For now it doesn't: that name isn't new, so it's a lump, and A's range isn't handed back to C.
 
 ## Rules that must always hold
@@ -53,7 +52,7 @@
 - A sightings file that has one of the four added columns is refused, so the output can't be migrated again.
 - An ambiguous sighting's `species` is its candidates with ` / ` between them.
 - Cells are copied exactly, even one that a spreadsheet would take for a formula. The output is UTF-8, with LF and no byte-order mark.
-- A run replaces results that were edited by hand below their first lines, without warning.
+- A run replaces results that were edited by hand below their first lines, without warning. The first line alone decides, for the list too, whatever bytes follow.
 - `--out` can't be a link, and its parent folder has to exist. A folder is taken for an earlier run's if it holds just checklists.csv and report.txt, and each has the first line that a run gives it. It may also hold the file that this run's `--list` names. The folder keeps its permissions, but its files get the default ones.
 - `--list` replaces a file only if it's empty or has the list's header, which a spreadsheet may have saved again with quotes, CR LF or a byte-order mark. Any other file, an input or one of the two results is refused with exit code 2. A link is followed.
 - A control character in a species' name is kept in the saved list, as in the checklists. The printed line replaces it, as the report does.

@@ -90,9 +90,9 @@ A species' row is for the earliest sighting that ends up settled as it, by `date
 and the rows are in that order too. `--since` and `--until` don't change the file.
 
 FILE has to be new, empty or an earlier list, which is known by its header and replaced, along with
-any edits below that. Any other file is left alone, with exit code 2. FILE may be in the `--out`
-folder, so long as each later run names it too. It's saved after that folder, and if it can't be,
-the exit code is 3.
+any edits below that, even if they aren't UTF-8. Any other file is left alone, with exit code 2. FILE
+may be in the `--out` folder, so long as each later run names it too. It's saved after that folder,
+and if it can't be, the exit code is 3.
 
 ## Your list's history
 `--since DATE`, `--until DATE` or both show what each sighting and revision did to your list in that

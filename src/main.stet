@@ -219,8 +219,9 @@ fn check_list_is_replaceable(options: Options, list: cli.File, files: [OutputFil
   }
 }
 
+// A spreadsheet may have saved the file again in another encoding.
 fn has_text(file: Path, is_expected: fn(Str) -> Bool) -> Bool {
-  io.read(file).utf8() is some(text) and is_expected(text)
+  is_expected(io.read(file).utf8_lossy())
 }
 
 // The folder is swapped in whole, so that the report always matches the checklists beside it.
