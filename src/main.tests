@@ -1009,3 +1009,13 @@ test "but an input still has to be UTF-8" with scenarios {
     expect read_file("out/report.txt") is none
   })
 }
+
+test "--list is told that it names a result, in an earlier run's folder too" with scenarios {
+  with_tool(() => {
+    expect run_command(command).exit_code == 0
+    expect run_command("{command} --list out/checklists.csv") == CommandResult {
+      exit_code: 2,
+      stderr: "lifelist: out/checklists.csv is one of the results, so choose another --list\n",
+    }
+  })
+}
