@@ -1019,3 +1019,28 @@ test "--list is told that it names a result, in an earlier run's folder too" wit
     }
   })
 }
+
+test "the folder is said to hold other files only if it does, whatever --list names"
+    with scenarios {
+  list = each(
+    "life.csv",
+    "seen.csv",
+    "other.csv",
+    "out/life.csv",
+    "out/checklists.csv",
+    "./out/report.txt",
+  )
+  has_photo = each(false, true)
+  with_tool(() => {
+    expect run_command("{tables} --sightings other.csv --out out").exit_code == 0
+    if has_photo { write_file("out/photo.jpg", "mine") }
+    had = (read_file("out/checklists.csv"), read_file("out/report.txt"))
+    ran = run_command("{command} --list {list}")
+    expect ran.stderr.contains("out holds other files") == has_photo
+    is_result = list.ends_with("checklists.csv") or list.ends_with("report.txt")
+    expect ran.stderr.contains("is one of the results") == (is_result and not has_photo)
+    expect ran.exit_code == if list.ends_with("life.csv") and not has_photo { 0 } else { 2 }
+    expect ((read_file("out/checklists.csv"), read_file("out/report.txt")) == had)
+      == (ran.exit_code == 2)
+  })
+}
