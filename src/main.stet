@@ -42,8 +42,11 @@ Options is cli.Cli {
 
 fn Options.period(self) -> Period { Period { since: @since, until: @until } }
 
-fn Options.saves_list_at(self, path: Path) -> Bool {
-  @list is some(file) and io.is_same_file(file.path(), path)
+// Whether --list names this entry of the --out folder.
+fn Options.saves_list_as(self, entry: io.Entry) -> Bool {
+  entry.stat.kind is :file
+    and @list is some(file)
+    and io.is_same_file(file.path(), "{@out.path()}/{entry.name}")
 }
 
 // Why a run stopped, as lines for the user.
@@ -182,13 +185,13 @@ fn check_out_is_replaceable(options: Options, files: [OutputFile]) {
     }
   }
 
-  others = io.list(out).filter(entry => {
-    not (entry.stat.kind is :file and options.saves_list_at("{out}/{entry.name}"))
-  })
+  entries = io.list(out)
+  if entries.all(entry => options.saves_list_as(entry)) { return }
 
-  if others.is_empty() { return }
-
-  is_earlier_run = others.map(entry => entry.name) == files.map(file => file.name).sorted()
+  // A result is still one if --list names it, which the list's own check refuses.
+  result_names = files.map(file => file.name).sorted()
+  others = entries.filter(entry => result_names.has(entry.name) or not options.saves_list_as(entry))
+  is_earlier_run = others.map(entry => entry.name) == result_names
     and others.all(entry => entry.stat.kind is :file)
     and has_text("{out}/checklists.csv", checklists.looks_written)
     and has_text("{out}/report.txt", report.looks_written)
