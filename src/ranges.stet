@@ -86,13 +86,11 @@ pub fn attach(take revisions: List<Revision>, ranges: Ranges) -> List<Frozen<Rev
   var extents = Extents(), restored = Map<Size, Extents>(), made_later = Set<Species>()
   for species, areas in ranges { extents[species] = Extent { areas, is_whole: true } }
   for at in reverse 0..revisions.size {
-    if edit revisions[at].change is :split(split) {
-      for edit daughter in split.daughters {
-        if extents.get(daughter.species) is some(extent) and extent.range() is some(range) {
-          daughter.range = range
-        }
-      }
+    invariant every other, each in revisions {
+      is_same_but_for_ranges(each, (old revisions)[other])
     }
+
+    give_ranges(edit revisions[at], extents)
 
     // These are kept until the lump is reached, since their names may mean other birds in between.
     revision = revisions[at]
@@ -120,6 +118,18 @@ pub fn attach(take revisions: List<Revision>, ranges: Ranges) -> List<Frozen<Rev
   }
 
   revisions.map(revision => Frozen.of(revision))
+}
+
+fn give_ranges(edit revision: Revision, extents: Extents) {
+  claim is_same_but_for_ranges(revision, old revision)
+
+  if edit revision.change is :split(split) {
+    for edit daughter in split.daughters {
+      if extents.get(daughter.species) is some(extent) and extent.range() is some(range) {
+        daughter.range = range
+      }
+    }
+  }
 }
 
 // For each revision, returns the species that went into its products. They're its parents, and any
