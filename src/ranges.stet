@@ -117,7 +117,10 @@ pub fn attach(take revisions: List<Revision>, ranges: Ranges) -> List<Frozen<Rev
     made_later.extend(revision.products())
   }
 
-  revisions.map(revision => Frozen.of(revision))
+  // Copies would be scattered in memory, which slows each sighting's search through them.
+  var attached = List<Frozen<Revision>>()
+  for revision in take revisions { attached.push(Frozen.of(revision)) }
+  attached
 }
 
 fn give_ranges(edit revision: Revision, extents: Extents) {
