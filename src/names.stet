@@ -21,7 +21,15 @@ fn without_marks(name: Str) -> Text {
 
 pub fn is_space_or_mark(c: Char) -> Bool { c.is_space() or is_invisible_mark(c) }
 
-pub fn is_blank(text: Str) -> Bool { unicode.trim_where(text, is_space_or_mark).is_empty() }
+pub fn is_blank(text: Str) -> Bool {
+  // The harm: a row with anything to see in it is never passed over as blank.
+  claim result == every c in text.char_list() {
+    c.is_space()
+      or Int(c) is 0xad | 0x200b..=0x200f | 0x202a..=0x202e | 0x2060 | 0x2066..=0x2069 | 0xfeff
+  }
+
+  text.chars.all(is_space_or_mark)
+}
 
 // The last two are letters, and one of them is the ʻokina of Hawaiian names.
 fn is_apostrophe(c: Char) -> Bool { c is '\'' | '‘' | '’' | '‛' | 'ʼ' | 'ʻ' }
