@@ -1,6 +1,8 @@
 # Notes
 
 ## Open questions about the spec
+- Rule 15 can't be kept where a note opens a quote before its words, never closes it, and a later row has a lone `"`. That's the same text as a valid note of two lines that ends in a comma, which has to be accepted. Should such a cell be refused if a line of it looks like a row? For now it's a limit in README.md.
+- If a split keeps its parent's name, are that name's rows the parent's own? For now they're only the smaller species', so the parent's range is unknown if another of its species has no rows.
 - Does rule 16 cover a rename into a name that's already in use, such as C renamed A? For now it doesn't: that name isn't new, so it's a lump, and A's range isn't handed back to C.
 
 ## Rules that must always hold

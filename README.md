@@ -118,7 +118,7 @@ With `--until`, your life list on that day follows. All other results stay the s
 - Ditto marks aren't understood, so write the cell out. In CSV, a lone `"` joins its row to those
   below it. So in all three files, a quoted cell that has a line break is a mistake if, spaces aside,
   it begins with a comma or a line break. Other quoted cells are valid, so a note that opens a quote
-  before its words and never closes it still takes in the rows up to the next `"`.
+  before its words and never closes it can still take in the rows up to a later `"`.
 - Names are never worked backwards, so a sighting joins the history on the later of its `date` and
   `named_on`. A bird that you saw in 1999 and named in 2021 isn't on your list for 2020.
 - A lump that's split back under its parents' old names is taken to have its old boundary, whatever
