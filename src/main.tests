@@ -120,6 +120,18 @@ const wren_ranges = """
   Pacific Wren,Canada/Alberta
   """
 
+// Writes the three files that `command` reads, with these rows below their headers.
+fn write_inputs(
+  sightings: Str,
+  revision_rows: Str,
+  range_rows: Str,
+  header: Str = "date,species,location",
+) {
+  write_file("seen.csv", "{header}\n{sightings}")
+  write_file("revisions.csv", "date,change,from,to,by_location\n{revision_rows}")
+  write_file("ranges.csv", "species,region\n{range_rows}")
+}
+
 // Runs the tool on these rows, and returns the lines that it prints above "Wrote".
 fn printed_for(
   sightings: Str,
@@ -128,9 +140,7 @@ fn printed_for(
   period: Str = "",
   header: Str = "date,species,location",
 ) -> List<Text> {
-  write_file("seen.csv", "{header}\n{sightings}")
-  write_file("revisions.csv", "date,change,from,to,by_location\n{revision_rows}")
-  write_file("ranges.csv", "species,region\n{range_rows}")
+  write_inputs(sightings, revision_rows, range_rows, header)
   ran = run_command("{command} {period}")
   expect ran.exit_code == 0 and ran.stderr == ""
   above = ran.stdout.strip_suffix("\nWrote checklists.csv and report.txt in out\n")
@@ -1042,5 +1052,133 @@ test "the folder is said to hold other files only if it does, whatever --list na
     expect ran.exit_code == if list.ends_with("life.csv") and not has_photo { 0 } else { 2 }
     expect ((read_file("out/checklists.csv"), read_file("out/report.txt")) == had)
       == (ran.exit_code == 2)
+  })
+}
+
+test "a rename into a name that's in use is a lump, and hands back no range" with scenarios {
+  sightings = "1995-05-01,Old,West\n1995-05-01,Old,North"
+  revision_rows = """
+    1990-07-01,rename,E,D,
+    2000-07-01,split,Old,A;B,yes
+    2010-07-01,rename,A,D,
+    """
+  with_tool(() => {
+    expect printed_for(sightings, revision_rows, "A,North\nB,West\nD,West") == [
+      "Life list: 1 species as recorded, 2 now (2 gained, 1 lost).",
+      "2 sightings: 0 unchanged, 2 changed, 0 ambiguous.",
+    ]
+  })
+}
+
+test "the rows of a name that a split kept are only the smaller species'" with scenarios {
+  revision_rows = """
+    2000-07-01,split,Old,A;B,yes
+    2010-07-01,split,A,A;C,yes
+    """
+  with_tool(() => {
+    expect printed_for("1995-05-01,Old,East", revision_rows, "A,West\nB,East") == [
+      "Life list: 1 species as recorded, 0 now (0 gained, 1 lost).",
+      "1 sighting: 0 unchanged, 0 changed, 1 ambiguous.",
+    ]
+  })
+}
+
+test "a lump has its old boundary after it went into another, and both were split back"
+    with scenarios {
+  sightings = "1995-05-01,Old,East\n1996-05-01,Old,West"
+  revision_rows = """
+    2000-07-01,split,Old,A;B,yes
+    2005-07-01,lump,A;C,D,
+    2010-07-01,lump,D;E,F,
+    2015-07-01,split,F,D;E,yes
+    2020-07-01,split,D,A;C,yes
+    """
+  with_tool(() => {
+    write_inputs(sightings, revision_rows, "A,West\nB,East\nC,East\nE,North")
+    expect run_command("{command} --list life.csv") == CommandResult {
+      stdout: """
+        Life list: 1 species as recorded, 2 now (2 gained, 1 lost).
+        2 sightings: 0 unchanged, 2 changed, 0 ambiguous.
+        Wrote checklists.csv and report.txt in out
+        Wrote 2 species in life.csv (latest: A, 1996-05-01)
+
+        """,
+    }
+  })
+}
+
+test "a split stays undecided where only a lump that kept a species' new name is listed"
+    with scenarios {
+  sightings = "1995-05-01,Old,North\n1995-05-01,Old,East\n1995-05-01,Old,West"
+  revision_rows = """
+    2000-07-01,split,Old,A;B,yes
+    2010-07-01,rename,A,D,
+    2015-07-01,lump,D;E,D,
+    """
+  with_tool(() => {
+    expect printed_for(sightings, revision_rows, "A,West\nB,North\nB,East\nD,North") == [
+      "Life list: 1 species as recorded, 2 now (2 gained, 1 lost).",
+      "3 sightings: 0 unchanged, 2 changed, 1 ambiguous.",
+    ]
+  })
+}
+
+fn write_jays() {
+  write_inputs(
+    "2012-03-04,Canada Jay,US/Maine\n2008-07-19,Gray Jay,Canada/Alberta\n",
+    "2018-07-01,rename,Gray Jay,Canada Jay,\n",
+    range_rows: "",
+  )
+}
+
+// Every file on the machine, with its contents.
+fn all_files() -> Map<Text, List<u8>> {
+  var files = Map<Text, List<u8>>()
+  scenarios.main_host().edit_disk(disk => { files = copy disk.files })
+  files
+}
+
+test "a list in the --out folder is saved by each run that names it, and stops any other"
+    with scenarios {
+  summary = """
+    Life list: 2 species as recorded, 1 now (0 gained, 1 lost).
+    2 sightings: 1 unchanged, 1 changed, 0 ambiguous.
+    """
+  history = """
+    History since 2018-01-01: 2 species before, 1 after (sightings +0, splits +0, lumps +0, renames -1).
+      2018-07-01 rename of Gray Jay: -Gray Jay = 1
+    """
+  wrote = """
+    Wrote checklists.csv and report.txt in out
+    Wrote 1 species in out/life.csv (latest: Canada Jay, 2008-07-19)
+    """
+  with_tool(() => {
+    write_jays()
+    expect run_command("{command} --list out/life.csv --since 2018-01-01")
+      == CommandResult { stdout: "{summary}\n{history}\n{wrote}\n" }
+    expect run_command("{command} --list out/life.csv")
+      == CommandResult { stdout: "{summary}\n{wrote}\n" }
+
+    had = all_files()
+    expect had.has("out/life.csv")
+    expect run_command(command) == CommandResult {
+      exit_code: 2,
+      stderr: "lifelist: out holds other files, so choose another --out\n",
+    }
+
+    expect all_files() == had
+  })
+}
+
+test "--list is refused, and no file changes, if it's an input by another path" with scenarios {
+  with_tool(() => {
+    write_jays()
+    had = all_files()
+    expect run_command("{command} --list ./seen.csv") == CommandResult {
+      exit_code: 2,
+      stderr: "lifelist: ./seen.csv is an input, so choose another --list\n",
+    }
+
+    expect all_files() == had
   })
 }
