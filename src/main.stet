@@ -11,6 +11,7 @@ import ./life_list { LifeLists }
 import ./migration { Migrated }
 import ./names { Spellings }
 import ./numbered_list { NumberedList }
+import ./past_ranges
 import ./ranges
 import ./replay
 import ./report
@@ -103,7 +104,7 @@ fn prepare(options: Options) -> Results {
     any revision_table.read(_, _) returned listed {
       any ranges.read(_, _) returned regions {
         any checklists.read(_, _, _) returned recorded {
-          table = ranges.attach(listed, regions.ranges)
+          table = past_ranges.attach(listed, regions.ranges)
           migrated = migration.migrate(table, recorded.sightings)
           asked_for = history_for(options.period(), table, migrated)
           written = report.write(migrated, regions.unused(revisions.names_in(listed)), asked_for)
@@ -156,7 +157,7 @@ fn prepare(options: Options) -> Results {
   recorded = load(options.sightings, text => checklists.read(text, revised, edit spellings))
 
   unused_ranges = regions.unused(revised)
-  table = ranges.attach(listed, regions.ranges)
+  table = past_ranges.attach(listed, regions.ranges)
   migrated = migration.migrate(table, recorded.sightings)
   prove migrated.map(each => each.sighting) == recorded.sightings
   written = report.write(migrated, unused_ranges, history_for(options.period(), table, migrated))

@@ -7,6 +7,7 @@ import ./history { History, Period }
 import ./migration
 import ./names
 import ./numbered_list
+import ./past_ranges
 import ./ranges
 import ./replay
 import ./report
@@ -601,7 +602,7 @@ fn run_on(changes: Str, homes: Str, seen: Str, period: Period?) -> (Text, report
   regions = ranges.read(homes, edit spellings)
   revised = revisions.names_in(listed)
   recorded = checklists.read(seen, revised, edit spellings)
-  table = ranges.attach(listed, regions.ranges)
+  table = past_ranges.attach(listed, regions.ranges)
   migrated = migration.migrate(table, recorded.sightings)
   asked_for = period.map(chosen => History.of(replay.entries(table, migrated), chosen))
   written = report.write(migrated, regions.unused(revised), asked_for)

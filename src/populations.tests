@@ -1,6 +1,7 @@
 // Checks the ranges that splits are given against the truth, and not against the program's rules.
 // Populations stay put while revisions rename them, and the program sees only the tables.
 import ./helpers { daughter, lump, place, split }
+import ./past_ranges
 import ./ranges { Ranges }
 import ./revisions { Revision }
 import ./splits { Area }
@@ -105,7 +106,7 @@ test "a split picks a species only where it alone lived at the time" (
   left_out: Name?,
 ) {
   history = History.of(sites, steps)
-  for at, revision in ranges.attach(history.revisions, history.range_table(left_out)) {
+  for at, revision in past_ranges.attach(history.revisions, history.range_table(left_out)) {
     :split(found) = revision.change else continue
     for site in Site.all {
       :only(chosen) = found.decide(place(site.name)) else continue
@@ -162,7 +163,7 @@ test "a split never rules a species out where the table lists it, under whicheve
     table.get_or_insert(row.name.name, Set()).add(Area { region: place(row.site.name) })
   }
 
-  for era, revision in ranges.attach(history.revisions, table) {
+  for era, revision in past_ranges.attach(history.revisions, table) {
     :split(found) = revision.change else continue
     for row in rows {
       :only(chosen) = found.decide(place(row.site.name)) else continue

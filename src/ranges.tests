@@ -1,22 +1,8 @@
-import ./helpers { daughter, lump, mistakes_in, place, split }
-import ./splits { Verdict }
+import ./helpers { mistakes_in }
 
-fn read_rows(rows: Str) -> Ranges {
+pub fn read_rows(rows: Str) -> Ranges {
   var spellings = Spellings.new()
   read("species,region\n{rows}", edit spellings).ranges
-}
-
-// Returns the range that A is given in a split that comes before `later`.
-fn range_of_a(rows: Str, later: [Revision] = []) -> List<Text> {
-  first = split("2000-01-01", "Old", [daughter("A"), daughter("B")])
-  attached = attach([first] + later, read_rows(rows))
-  :split(found) = attached[0].change else panic("that's a split")
-  found.daughters[0].range.map(area => area.region.join("/"))
-}
-
-test "a species has the regions of all its rows" {
-  expect range_of_a("A,US/Ohio\nB,Peru\na,Cuba\nA,cuba") == ["cuba", "us/ohio"]
-  expect range_of_a("B,Peru").is_empty()
 }
 
 test "a malformed range is refused" {
@@ -27,243 +13,4 @@ test "a malformed range is refused" {
     "5: write one species and one region on each row, with no ;",
     "6: write one species and one region on each row, with no ;",
   ]
-}
-
-test "a name that survives a second split had the wider range before it" {
-  again = split("2010-01-01", "A", [daughter("A"), daughter("C")])
-  expect range_of_a("A,x\nC,y", [again]) == ["x", "y"]
-  expect range_of_a("A,x", [again]).is_empty()
-}
-
-test "a retired name has its own rows, and the ranges of what it became" {
-  again = split("2010-01-01", "A", [daughter("C"), daughter("D")])
-  rename = lump("2020-01-01", ["D"], "E")
-  expect range_of_a("C,x\nE,y", [again, rename]) == ["x", "y"]
-  expect range_of_a("A,z\nC,x\nE,y", [again, rename]) == ["x", "y", "z"]
-}
-
-test "with rows of its own, it takes what's known of them, however many revisions later" {
-  later = [
-    split("2010-01-01", "A", [daughter("C"), daughter("D")]),
-    split("2020-01-01", "D", [daughter("E"), daughter("F")]),
-  ]
-  expect range_of_a("A,z\nE,y", later) == ["y", "z"]
-  expect range_of_a("C,x\nE,y", later).is_empty()
-}
-
-test "it doesn't take a lump's range, or that of another bird with its new name" {
-  rename = lump("2010-01-01", ["A"], "C")
-  later: List<Revision> = each(
-    [lump("2010-01-01", ["A", "E"], "D")],
-    [rename, lump("2020-01-01", ["C", "E"], "D")],
-    [lump("2005-01-01", ["E"], "D"), lump("2010-01-01", ["A"], "D")],
-    [lump("2005-01-01", ["E"], "D"), split("2010-01-01", "A", [daughter("C"), daughter("D")])],
-    [
-      lump("2010-01-01", ["A"], "D"),
-      lump("2015-01-01", ["D"], "E"),
-      lump("2020-01-01", ["F"], "D"),
-    ],
-  )
-  expect range_of_a("A,z\nD,y", later) == ["z"]
-}
-
-test "a retired name that comes back narrower had the wider range before" {
-  away = lump("2010-01-01", ["A"], "C")
-  back = split("2020-01-01", "C", [daughter("A"), daughter("D")])
-  expect range_of_a("A,x\nD,y", [away, back]) == ["x", "y"]
-}
-
-test "a lump's range isn't handed back to its parents" {
-  expect range_of_a("C,x", [lump("2010-01-01", ["A", "D"], "C")]).is_empty()
-}
-
-// Returns what a split of Old into A and B, which comes before `later`, makes of a sighting.
-fn verdict(location: Str, rows: Str, later: [Revision]) -> Verdict {
-  first = split("2000-01-01", "Old", [daughter("A"), daughter("B")])
-  attached = attach([first] + later, read_rows(rows))
-  :split(found) = attached[0].change else panic("that's a split")
-  found.decide(place(location))
-}
-
-const rows_around_a = "A,West\nA,North\nB,East\n"
-const unsure_of_a: Verdict = :undecided(:only_as_lumped(["A"]))
-
-fn a_takes_in_c() -> Revision { lump("2010-01-01", ["A", "C"], "A") }
-
-test "a lump that keeps a name is no evidence where another of its parents occurs" {
-  rows = "{rows_around_a}C,North"
-  expect verdict("North", rows, [a_takes_in_c()]) == unsure_of_a
-  expect verdict("West", rows, [a_takes_in_c()]) == :only("A")
-  expect verdict("East", rows, [a_takes_in_c()]) == :only("B")
-}
-
-test "nor is it evidence that the parent was absent there" {
-  expect verdict("North", "{rows_around_a}C,North\nB,North", [a_takes_in_c()]) == unsure_of_a
-}
-
-test "a parent with no range could account for any of a lump's" {
-  expect verdict(each("West", "North"), rows_around_a, [a_takes_in_c()]) == unsure_of_a
-  expect verdict("East", rows_around_a, [a_takes_in_c()]) == :only("B")
-}
-
-test "only the part of a region that another parent has is in doubt" {
-  rows = "A,US\nA,Peru/Lima\nA,Peru/Cusco\nB,Cuba\nC,US/Ohio\nC,Peru/Lima"
-  expect verdict(each("US/Ohio/Akron", "US", "Peru/Lima"), rows, [a_takes_in_c()]) == unsure_of_a
-  expect verdict(each("US/Utah", "Peru"), rows, [a_takes_in_c()]) == :only("A")
-}
-
-test "a lump's range stays in doubt through later revisions" {
-  (later, rows) = each(
-    (lump("2020-01-01", ["A"], "D"), "D,West\nD,North\nB,East\nC,North"),
-    (lump("2020-01-01", ["A", "D"], "A"), "{rows_around_a}C,North\nD,South"),
-    (split("2020-01-01", "A", [daughter("A"), daughter("D")]), "A,West\nB,East\nC,North\nD,North"),
-  )
-  expect verdict("North", rows, [a_takes_in_c(), later]) == unsure_of_a
-  expect verdict("West", rows, [a_takes_in_c(), later]) == :only("A")
-}
-
-test "a lump's range isn't handed back by way of a name that came back or was in use" {
-  away = lump("2010-01-01", ["A", "C"], "D")
-  later: List<Revision> = each(
-    [away, lump("2020-01-01", ["D"], "A")],
-    [lump("2010-01-01", ["C"], "A")],
-    [lump("2010-01-01", ["C", "E"], "A")],
-    [split("2010-01-01", "C", [daughter("A"), daughter("E")])],
-  )
-  rows = "{rows_around_a}C,North\nE,South"
-  expect verdict("North", rows, later) == unsure_of_a
-  expect verdict("East", rows, later) == :only("B")
-}
-
-test "a renamed species isn't ruled out where its new name is listed, even for a later lump" {
-  later: List<Revision> = each(
-    [lump("2015-01-01", ["D", "E"], "D")],
-    [lump("2015-01-01", ["D", "E"], "F"), lump("2020-01-01", ["F", "G"], "D")],
-    [split("2015-01-01", "D", [daughter("E"), daughter("F")]), lump("2020-01-01", ["E", "F"], "D")],
-  )
-  rename = lump("2010-01-01", ["A"], "D")
-  rows = "A,West\nB,North\nB,East\nD,North"
-  expect verdict("North", rows, [rename] + later) == unsure_of_a
-  expect verdict("East", rows, [rename] + later) == :only("B")
-}
-
-test "a name that comes back for a wider lump has no earlier range" {
-  later = [lump("2010-01-01", ["A", "C"], "D"), lump("2020-01-01", ["D", "E"], "A")]
-  expect range_of_a("{rows_around_a}C,North\nE,South", later).is_empty()
-}
-
-test "a lump that's split again gives its parents their own ranges" {
-  later = [
-    lump("2010-01-01", ["A", "C"], "D"),
-    split("2020-01-01", "D", [daughter("A"), daughter("C")]),
-  ]
-  expect verdict("West", "A,West\nB,East\nC,East", later) == :only("A")
-  expect verdict("East", "A,West\nB,East\nC,East", later) == :only("B")
-}
-
-test "so does one that kept a parent's name" {
-  later = [a_takes_in_c(), split("2020-01-01", "A", [daughter("A"), daughter("C")])]
-  rows = "A,West\nB,East\nC,North"
-  expect verdict("North", rows, later) == :undecided(:none_occurs)
-  expect verdict("West", rows, later) == :only("A")
-}
-
-test "or that was renamed, whose rows then aren't that parent's" {
-  later = [
-    a_takes_in_c(),
-    lump("2015-01-01", ["A"], "D"),
-    split("2020-01-01", "D", [daughter("A"), daughter("C")]),
-  ]
-  expect verdict("East", "A,West\nB,East\nC,North\nD,East", later) == :only("B")
-}
-
-test "so does one that was renamed in between" {
-  later = [
-    lump("2010-01-01", ["A", "C"], "D"),
-    lump("2015-01-01", ["D"], "E"),
-    split("2020-01-01", "E", [daughter("C"), daughter("A")]),
-  ]
-  expect verdict("West", "A,West\nB,East\nC,East", later) == :only("A")
-}
-
-test "a lump that's split into other species than went into it doesn't" {
-  (parents, daughters): (List<Text>, List<Text>) =
-    each((["A", "C", "E"], ["A", "E"]), (["A", "C"], ["A", "C", "E"]))
-  later = [
-    lump("2010-01-01", parents, "D"),
-    split("2020-01-01", "D", daughters.map(species => daughter(species))),
-  ]
-  rows = "{rows_around_a}B,South\nC,North\nE,South"
-  expect verdict(each("North", "South"), rows, later) == unsure_of_a
-  expect verdict("East", rows, later) == :only("B")
-}
-
-test "a restored name's range isn't given to a bird that had the name in between" {
-  revisions = [
-    lump("2000-01-01", ["A", "C"], "D"),
-    split("2005-01-01", "Old", [daughter("A"), daughter("B")]),
-    lump("2010-01-01", ["A", "E"], "F"),
-    split("2020-01-01", "D", [daughter("A"), daughter("C")]),
-  ]
-  attached = attach(revisions, read_rows("A,Asia\nB,West\nE,North\nF,North\nF,West"))
-  :split(found) = attached[1].change else panic("that's a split")
-  expect found.decide(place("West")) == :undecided(:several_occur(["A", "B"]))
-}
-
-type Bird = a | b | c | e | g | q
-type Site = north | south | east
-data Home { bird: Bird, site: Site }
-
-// What may happen between a lump of A and C and its splitting back.
-type LumpName = a | c | d | h
-
-type Meanwhile =
-  | renamed(LumpName)
-  | lumped_again(keeps_name: Bool)  // with E, and split back
-  | name_lent(LumpName)             // to another bird, which gives it up again
-
-fn lumped_and_split_back(first_name: LumpName, meanwhile: [Meanwhile]) -> List<Revision> {
-  var name = first_name.name.upper_ascii()
-  var made: List<Revision> = [lump("2010-01-01", ["A", "C"], name)]
-  for at, event in meanwhile {
-    match event {
-      :renamed(next) => {
-        made.push(lump("2010-01-01", [name], next.name.upper_ascii()))
-        name = next.name.upper_ascii()
-      }
-      :lumped_again(keeps_name) => {
-        wider = if keeps_name { copy name } else { "Wider" }
-        made.push(lump("2010-01-01", [name, "E"], wider))
-        made.push(split("2010-01-01", wider, [daughter("E"), daughter(name)]))
-      }
-      :name_lent(free) => {
-        lent = free.name.upper_ascii()
-        if lent == name { continue }
-        made.push(lump("2010-01-01", ["Other {at}"], lent))
-        made.push(lump("2010-01-01", [lent], "Another {at}"))
-      }
-    }
-  }
-
-  made + [split("2010-01-01", name, [daughter("C"), daughter("A")])]
-}
-
-test "a lump that's split back changes no earlier verdict, whatever it was called meanwhile" (
-  first_name: LumpName,
-  meanwhile: List<Meanwhile>,
-  homes: [Home; 7],
-) {
-  rows = homes.map(home => "{home.bird.name.upper_ascii()},{home.site.name}").join("\n")
-  earlier: List<Revision> = each(
-    [split("2000-01-01", "Old", [daughter("A"), daughter("B")])],
-    [split("2000-01-01", "Old", [daughter("A"), daughter("C")])],
-    [split("2000-01-01", "Old", [daughter("Q"), daughter("B")]), lump("2005-01-01", ["Q"], "A")],
-  )
-  later: List<Revision> = each([], [split("2020-01-01", "A", [daughter("A"), daughter("G")])])
-  with_lump = earlier + lumped_and_split_back(first_name, meanwhile) + later
-  :split(found) = attach(with_lump, read_rows(rows))[0].change else panic("that's a split")
-  :split(plain) = attach(earlier + later, read_rows(rows))[0].change else panic("that's a split")
-  for site in Site.all {
-    expect found.decide(place(site.name)) == plain.decide(place(site.name))
-  }
 }
