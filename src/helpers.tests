@@ -1,7 +1,7 @@
 // Short ways to write the values that tests need.
 import time { Date }
 import ./places { Place }
-import ./revisions { Lump, Revision }
+import ./revisions { Lump, Rename, Revision }
 import ./sheet { Rejected }
 import ./splits { Area, Daughter, Split }
 
@@ -34,6 +34,10 @@ pub fn split(
 
 pub fn lump(date: Str, parents: [Text], species: Str) -> Revision {
   Revision { date: day(date), change: :lump(Lump { parents, species }) }
+}
+
+pub fn rename(date: Str, parent: Str, species: Str) -> Revision {
+  Revision { date: day(date), change: :rename(Rename { parent, species }) }
 }
 
 pub fn mistakes_in<T>(read_file: fn() -> T fails Rejected) -> List<Text> {

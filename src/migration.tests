@@ -1,4 +1,4 @@
-import ./helpers { daughter, day, lump, place, split }
+import ./helpers { daughter, day, lump, place, rename, split }
 
 fn outcome_of(revisions: [Revision], species: Str, location: Str) -> Outcome {
   follow(revisions.map(revision => Frozen.of(revision)), species, place(location))
@@ -34,11 +34,11 @@ test "splitting one candidate by location doesn't rule out the other" {
 
 test "only the revisions that touched a sighting are its reasons" {
   other = lump("2015-07-01", ["East", "Other"], "Other")
-  rename = lump("2020-07-01", ["West"], "Western")
-  outcome = outcome_of([east_west(), other, rename], "Old", "w")
+  renaming = rename("2020-07-01", "West", "Western")
+  outcome = outcome_of([east_west(), other, renaming], "Old", "w")
   expect outcome.candidates == ["Western"]
   expect outcome.applied.map(revision => revision.date.year) == [2010, 2020]
-  expect outcome_of([east_west(), other, rename], "Robin", "w").applied.is_empty()
+  expect outcome_of([east_west(), other, renaming], "Robin", "w").applied.is_empty()
 }
 
 fn candidates_on(date: Str, revisions: [Revision], species: Str) -> List<Species> {
@@ -53,8 +53,8 @@ test "a name that a split kept has its new sense from the next day" {
 }
 
 test "a retired name is revised however late it was written" {
-  rename = lump("2012-07-01", ["West"], "Western")
-  expect candidates_on("2025-01-01", [east_west(), rename], "Old") == ["Western"]
+  renaming = rename("2012-07-01", "West", "Western")
+  expect candidates_on("2025-01-01", [east_west(), renaming], "Old") == ["Western"]
 }
 
 test "a name that came back isn't revised again" {

@@ -144,8 +144,8 @@ fn lump_behind(
 
 // Returns none unless the revision renames a species, with a name that wasn't in use.
 fn new_name_from(revision: Revision, sources: [Species]) -> Species? {
-  :lump(rename) = revision.change else return none
-  if sources.size == 1 and sources[0] != rename.species { rename.species } else { none }
+  :rename(rename) = revision.change else return none
+  if sources.size == 1 and rename.parent != rename.species { rename.species } else { none }
 }
 
 // Whether the last species to have this name comes from the one that has it before these revisions.
@@ -172,8 +172,8 @@ fn undo(
   made_later: Set<Species>,
   edit extents: Extents,
 ) {
-  if revision.change is :lump(lump) and sources.size > 1 {
-    return undo_lump(lump.species, sources, restored, made_later, edit extents)
+  if revision.products() is [lumped] and sources.size > 1 {
+    return undo_lump(lumped, sources, restored, made_later, edit extents)
   }
 
   // A name's own rows describe it as it was here only if it's never used again. It also occurred

@@ -1,4 +1,4 @@
-import ./helpers { daughter, lump, place, split }
+import ./helpers { daughter, lump, place, rename, split }
 import ./ranges { read_rows }
 import ./splits { Verdict }
 
@@ -23,9 +23,9 @@ test "a name that survives a second split had the wider range before it" {
 
 test "a retired name has its own rows, and the ranges of what it became" {
   again = split("2010-01-01", "A", [daughter("C"), daughter("D")])
-  rename = lump("2020-01-01", ["D"], "E")
-  expect range_of_a("C,x\nE,y", [again, rename]) == ["x", "y"]
-  expect range_of_a("A,z\nC,x\nE,y", [again, rename]) == ["x", "y", "z"]
+  renaming = rename("2020-01-01", "D", "E")
+  expect range_of_a("C,x\nE,y", [again, renaming]) == ["x", "y"]
+  expect range_of_a("A,z\nC,x\nE,y", [again, renaming]) == ["x", "y", "z"]
 }
 
 test "with rows of its own, it takes what's known of them, however many revisions later" {
@@ -38,23 +38,23 @@ test "with rows of its own, it takes what's known of them, however many revision
 }
 
 test "it doesn't take a lump's range, or that of another bird with its new name" {
-  rename = lump("2010-01-01", ["A"], "C")
+  renaming = rename("2010-01-01", "A", "C")
   later: List<Revision> = each(
     [lump("2010-01-01", ["A", "E"], "D")],
-    [rename, lump("2020-01-01", ["C", "E"], "D")],
-    [lump("2005-01-01", ["E"], "D"), lump("2010-01-01", ["A"], "D")],
-    [lump("2005-01-01", ["E"], "D"), split("2010-01-01", "A", [daughter("C"), daughter("D")])],
+    [renaming, lump("2020-01-01", ["C", "E"], "D")],
+    [rename("2005-01-01", "E", "D"), rename("2010-01-01", "A", "D")],
+    [rename("2005-01-01", "E", "D"), split("2010-01-01", "A", [daughter("C"), daughter("D")])],
     [
-      lump("2010-01-01", ["A"], "D"),
-      lump("2015-01-01", ["D"], "E"),
-      lump("2020-01-01", ["F"], "D"),
+      rename("2010-01-01", "A", "D"),
+      rename("2015-01-01", "D", "E"),
+      rename("2020-01-01", "F", "D"),
     ],
   )
   expect range_of_a("A,z\nD,y", later) == ["z"]
 }
 
 test "a retired name that comes back narrower had the wider range before" {
-  away = lump("2010-01-01", ["A"], "C")
+  away = rename("2010-01-01", "A", "C")
   back = split("2020-01-01", "C", [daughter("A"), daughter("D")])
   expect range_of_a("A,x\nD,y", [away, back]) == ["x", "y"]
 }
@@ -100,7 +100,7 @@ test "only the part of a region that another parent has is in doubt" {
 
 test "a lump's range stays in doubt through later revisions" {
   (later, rows) = each(
-    (lump("2020-01-01", ["A"], "D"), "D,West\nD,North\nB,East\nC,North"),
+    (rename("2020-01-01", "A", "D"), "D,West\nD,North\nB,East\nC,North"),
     (lump("2020-01-01", ["A", "D"], "A"), "{rows_around_a}C,North\nD,South"),
     (split("2020-01-01", "A", [daughter("A"), daughter("D")]), "A,West\nB,East\nC,North\nD,North"),
   )
@@ -111,8 +111,8 @@ test "a lump's range stays in doubt through later revisions" {
 test "a lump's range isn't handed back by way of a name that came back or was in use" {
   away = lump("2010-01-01", ["A", "C"], "D")
   later: List<Revision> = each(
-    [away, lump("2020-01-01", ["D"], "A")],
-    [lump("2010-01-01", ["C"], "A")],
+    [away, rename("2020-01-01", "D", "A")],
+    [rename("2010-01-01", "C", "A")],
     [lump("2010-01-01", ["C", "E"], "A")],
     [split("2010-01-01", "C", [daughter("A"), daughter("E")])],
   )
@@ -127,10 +127,10 @@ test "a renamed species isn't ruled out where its new name is listed, even for a
     [lump("2015-01-01", ["D", "E"], "F"), lump("2020-01-01", ["F", "G"], "D")],
     [split("2015-01-01", "D", [daughter("E"), daughter("F")]), lump("2020-01-01", ["E", "F"], "D")],
   )
-  rename = lump("2010-01-01", ["A"], "D")
+  renaming = rename("2010-01-01", "A", "D")
   rows = "A,West\nB,North\nB,East\nD,North"
-  expect verdict("North", rows, [rename] + later) == unsure_of_a
-  expect verdict("East", rows, [rename] + later) == :only("B")
+  expect verdict("North", rows, [renaming] + later) == unsure_of_a
+  expect verdict("East", rows, [renaming] + later) == :only("B")
 }
 
 test "a name that comes back for a wider lump has no earlier range" {
@@ -157,7 +157,7 @@ test "so does one that kept a parent's name" {
 test "or that was renamed, whose rows then aren't that parent's" {
   later = [
     a_takes_in_c(),
-    lump("2015-01-01", ["A"], "D"),
+    rename("2015-01-01", "A", "D"),
     split("2020-01-01", "D", [daughter("A"), daughter("C")]),
   ]
   expect verdict("East", "A,West\nB,East\nC,North\nD,East", later) == :only("B")
@@ -166,7 +166,7 @@ test "or that was renamed, whose rows then aren't that parent's" {
 test "so does one that was renamed in between" {
   later = [
     lump("2010-01-01", ["A", "C"], "D"),
-    lump("2015-01-01", ["D"], "E"),
+    rename("2015-01-01", "D", "E"),
     split("2020-01-01", "E", [daughter("C"), daughter("A")]),
   ]
   expect verdict("West", "A,West\nB,East\nC,East", later) == :only("A")
@@ -214,7 +214,7 @@ fn lumped_and_split_back(first_name: LumpName, meanwhile: [Meanwhile]) -> List<R
   for at, event in meanwhile {
     match event {
       :renamed(next) => {
-        made.push(lump("2010-01-01", [name], next.name.upper_ascii()))
+        made.push(rename("2010-01-01", name, next.name.upper_ascii()))
         name = next.name.upper_ascii()
       }
       :lumped_again(keeps_name) => {
@@ -225,8 +225,8 @@ fn lumped_and_split_back(first_name: LumpName, meanwhile: [Meanwhile]) -> List<R
       :name_lent(free) => {
         lent = free.name.upper_ascii()
         if lent == name { continue }
-        made.push(lump("2010-01-01", ["Other {at}"], lent))
-        made.push(lump("2010-01-01", [lent], "Another {at}"))
+        made.push(rename("2010-01-01", "Other {at}", lent))
+        made.push(rename("2010-01-01", lent, "Another {at}"))
       }
     }
   }
@@ -243,7 +243,7 @@ test "a lump that's split back changes no earlier verdict, whatever it was calle
   earlier: List<Revision> = each(
     [split("2000-01-01", "Old", [daughter("A"), daughter("B")])],
     [split("2000-01-01", "Old", [daughter("A"), daughter("C")])],
-    [split("2000-01-01", "Old", [daughter("Q"), daughter("B")]), lump("2005-01-01", ["Q"], "A")],
+    [split("2000-01-01", "Old", [daughter("Q"), daughter("B")]), rename("2005-01-01", "Q", "A")],
   )
   later: List<Revision> = each([], [split("2020-01-01", "A", [daughter("A"), daughter("G")])])
   with_lump = earlier + lumped_and_split_back(first_name, meanwhile) + later

@@ -1,6 +1,6 @@
 // Checks the ranges that splits are given against the truth, and not against the program's rules.
 // Populations stay put while revisions rename them, and the program sees only the tables.
-import ./helpers { daughter, lump, place, split }
+import ./helpers { daughter, lump, place, rename, split }
 import ./past_ranges
 import ./ranges { Ranges }
 import ./revisions { Revision }
@@ -60,7 +60,11 @@ fn History.take_step(edit self, step: Step) {
         if each.name == first or each.name == second { each.name = to }
       }
 
-      lump("2000-01-01", Set.of([first.name, second.name]).map(name => copy name), to.name)
+      if first == second {
+        rename("2000-01-01", first.name, to.name)
+      } else {
+        lump("2000-01-01", [first.name, second.name], to.name)
+      }
     }
   }
 
@@ -69,7 +73,7 @@ fn History.take_step(edit self, step: Step) {
     joins_unlisted = latest is none and not sites_of(now, name).is_empty()
     redraws_lump = step is :split(parent, ..)
       and sites_of(now, name).is_empty()
-      and @revisions.any(earlier => earlier.retires(name) and earlier.change is :lump(_))
+      and @revisions.any(earlier => earlier.retires(name) and earlier.change is not :split(_))
       and @redraws(parent, next)
     if joins_unlisted or redraws_lump { return }
   }
@@ -147,7 +151,7 @@ fn History.is_listed_as(self, at: Int, first: Int, name: Name) -> Bool {
   last = @eras.find_last_where(era => sites_of(era, name.name).size > 0) else return false
   @eras[last][at].name == name and @names_of(at, first).any(((had, era)) => {
     is_renamed =
-      era > first and @revisions[era - 1].change is :lump(_) and @eras[era - 1][at].name != had
+      era > first and @revisions[era - 1].change is not :split(_) and @eras[era - 1][at].name != had
     had == name and (era == last or is_renamed)
   })
 }

@@ -20,7 +20,7 @@ fn sentence(revision: Revision, location: Place?) -> Text {
   products = join(revision.products(), "and")
   event = match revision.change {
     :split(split) => "{split.parent} was split into {products}; {finding(split.decide(location))}"
-    :lump(lump) if lump.parents.size == 1 => "{lump.parents[0]} was renamed {products}"
+    :rename(rename) => "{rename.parent} was renamed {products}"
     :lump(lump) => "{join(lump.parents, "and")} were lumped as {products}"
   }
 

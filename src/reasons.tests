@@ -1,9 +1,9 @@
-import ./helpers { daughter, lump, place, split }
+import ./helpers { daughter, lump, place, rename, split }
 
 test "a lump and a rename are told apart" {
   expect sentence(lump("2020-07-01", ["A", "B", "C"], "D"), none)
     == "2020-07-01: A, B and C were lumped as D."
-  expect sentence(lump("2020-07-01", ["A"], "D"), none) == "2020-07-01: A was renamed D."
+  expect sentence(rename("2020-07-01", "A", "D"), none) == "2020-07-01: A was renamed D."
 }
 
 test "a split says what the location showed" {

@@ -335,7 +335,7 @@ fn remove_listed(edit list: Set<Species>, gone: [Species]) -> List<Species> {
 fn kind_and_subject(revision: Revision) -> (Kind, Species) {
   match revision.change {
     :split(split) => (:split, split.parent)
-    :lump(lump) if lump.parents.size == 1 => (:rename, lump.parents[0])
+    :rename(rename) => (:rename, rename.parent)
     :lump(lump) => (:lump, lump.species)
   }
 }

@@ -1,5 +1,5 @@
 import ./checklists
-import ./helpers { daughter, lump, split }
+import ./helpers { daughter, lump, rename, split }
 import ./names
 
 fn entries_for(table: [Revision], rows: [Str]) -> List<Entry> {
@@ -51,12 +51,12 @@ test "a species that's on the list before and after is neither added nor removed
   expect entries_for([kept], ["2001-01-01,Old,x,", "2001-01-01,Old,e,"])[1].effect
     == Effect { uncertain: [0] }
 
-  merged = entries_for([lump("2010-07-01", ["B"], "A")], ["2001-01-01,A,,", "2001-01-01,B,,"])
+  merged = entries_for([rename("2010-07-01", "B", "A")], ["2001-01-01,A,,", "2001-01-01,B,,"])
   expect merged[2].kind is :rename and merged[2].effect == Effect { removed: ["B"] }
 }
 
 test "a guess is ambiguous, so a revision can settle it or make one" {
-  table = [lump("2010-07-01", ["A/B"], "A"), lump("2010-07-01", ["A"], "gull sp.")]
+  table = [rename("2010-07-01", "A/B", "A"), rename("2010-07-01", "A", "gull sp.")]
   expect entries_for(table, ["2001-01-01,A/B,,"]).map(entry => entry.effect)
     == [Effect { added: ["A"], settled: [0] }, Effect { removed: ["A"], uncertain: [0] }]
 }

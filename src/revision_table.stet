@@ -1,7 +1,7 @@
 // Reads the table of revisions.
 import time { Date }
 import ./names { Spellings }
-import ./revisions { Change, Lump, Revision, is_in_order }
+import ./revisions { Change, Lump, Rename, Revision, is_in_order }
 import ./sheet { Mistake, Rejected, Row }
 import ./splits { Daughter, Daughters, Species, Split }
 
@@ -43,8 +43,12 @@ fn read_change(row: Row, edit spellings: Spellings) -> Change {
   }
 
   [species] = products else fail row.mistake("a {kind.name} is to one species")
-  if kind is :rename and parents.size > 1 { fail row.mistake("a rename is from one species") }
-  if kind is :lump and parents.size == 1 {
+  if kind is :rename {
+    [parent] = parents else fail row.mistake("a rename is from one species")
+    return :rename(Rename { parent, species })
+  }
+
+  if parents.size == 1 {
     fail row.mistake("a lump is from two or more species, with ; between them")
   }
 

@@ -1,4 +1,4 @@
-import ./helpers { daughter, lump, mistakes_in, split }
+import ./helpers { daughter, lump, mistakes_in, rename, split }
 
 fn read_rows(rows: Str) -> List<Revision> {
   var spellings = Spellings.new()
@@ -15,7 +15,7 @@ test "revisions are put in order of date, and then of the table" {
   expect read_rows(rows) == [
     split("2010-01-01", "Old", [daughter("a"), daughter("b")]),
     lump("2015-01-01", ["a", "b"], "C"),
-    lump("2020-01-01", ["C"], "Z"),
+    rename("2020-01-01", "C", "Z"),
     split("2020-01-01", "Z", [daughter("X"), daughter("Y")], is_by_location: false),
   ]
 }

@@ -5,9 +5,9 @@ import ./splits { Species, Split }
 
 pub data Revision { date: Date, change: Change }
 
-// A rename is a lump with one parent.
-pub type Change = split(Split) | lump(Lump)
+pub type Change = split(Split) | lump(Lump) | rename(Rename)
 pub data Lump { parents: List<Species>, species: Species }
+pub data Rename { parent: Species, species: Species }
 
 pub spec fn is_in_order(dates: [Date]) -> Bool {
   every later in 0..dates.size {
@@ -19,6 +19,7 @@ pub fn Revision.parents(self) -> List<Species> {
   match @change {
     :split(split) => [split.parent]
     :lump(lump) => lump.parents
+    :rename(rename) => [rename.parent]
   }
 }
 
@@ -28,6 +29,7 @@ pub fn Revision.revises(self, species: Species) -> Bool {
   match @change {
     :split(split) => split.parent == species
     :lump(lump) => lump.parents.has(species)
+    :rename(rename) => rename.parent == species
   }
 }
 
@@ -36,6 +38,7 @@ pub fn Revision.products(self) -> List<Species> {
   match @change {
     :split(split) => splits.species_of(split.daughters)
     :lump(lump) => [lump.species]
+    :rename(rename) => [rename.species]
   }
 }
 
@@ -45,6 +48,7 @@ pub fn Revision.makes(self, species: Species) -> Bool {
   match @change {
     :split(split) => split.daughters.any(daughter => daughter.species == species)
     :lump(lump) => lump.species == species
+    :rename(rename) => rename.species == species
   }
 }
 
@@ -73,6 +77,7 @@ pub spec fn may_become(
 ) -> Bool {
   match revision.change {
     :lump(lump) => after == if lump.parents.has(before) { lump.species } else { before }
+    :rename(rename) => after == if rename.parent == before { rename.species } else { before }
     :split(split) if split.parent != before => after == before
     :split(split) => match split.decide(location) {
       :only(chosen) => after == chosen
@@ -90,6 +95,7 @@ fn Revision.successors(self, species: Species, location: Place?) -> List<Species
   if not @revises(species) { return [species] }
   match @change {
     :lump(lump) => [lump.species]
+    :rename(rename) => [rename.species]
     :split(split) => match split.decide(location) {
       :only(chosen) => [chosen]
       :undecided(_) => splits.species_of(split.daughters)
