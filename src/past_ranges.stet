@@ -83,9 +83,7 @@ fn give_ranges(edit revision: Revision, extents: Extents) {
 
   if edit revision.change is :split(split) {
     for edit daughter in split.daughters {
-      if extents.get(daughter.species) is some(extent) and extent.range() is some(range) {
-        daughter.range = range
-      }
+      if extents.get(daughter.species) is some(extent) { daughter.range = extent.range() }
     }
   }
 }

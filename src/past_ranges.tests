@@ -3,22 +3,22 @@ import ./ranges { read_rows }
 import ./splits { Verdict }
 
 // Returns the range that A is given in a split that comes before `later`.
-fn range_of_a(rows: Str, later: [Revision] = []) -> List<Text> {
+fn range_of_a(rows: Str, later: [Revision] = []) -> List<Text>? {
   first = split("2000-01-01", "Old", [daughter("A"), daughter("B")])
   attached = attach([first] + later, read_rows(rows))
   :split(found) = attached[0].change else panic("that's a split")
-  found.daughters[0].range.map(area => area.region.join("/"))
+  found.daughters[0].range.map(range => range.map(area => area.region.join("/")))
 }
 
 test "a species has the regions of all its rows" {
   expect range_of_a("A,US/Ohio\nB,Peru\na,Cuba\nA,cuba") == ["cuba", "us/ohio"]
-  expect range_of_a("B,Peru").is_empty()
+  expect range_of_a("B,Peru") is none
 }
 
 test "a name that survives a second split had the wider range before it" {
   again = split("2010-01-01", "A", [daughter("A"), daughter("C")])
   expect range_of_a("A,x\nC,y", [again]) == ["x", "y"]
-  expect range_of_a("A,x", [again]).is_empty()
+  expect range_of_a("A,x", [again]) is none
 }
 
 test "a retired name has its own rows, and the ranges of what it became" {
@@ -34,7 +34,7 @@ test "with rows of its own, it takes what's known of them, however many revision
     split("2020-01-01", "D", [daughter("E"), daughter("F")]),
   ]
   expect range_of_a("A,z\nE,y", later) == ["y", "z"]
-  expect range_of_a("C,x\nE,y", later).is_empty()
+  expect range_of_a("C,x\nE,y", later) is none
 }
 
 test "it doesn't take a lump's range, or that of another bird with its new name" {
@@ -60,7 +60,7 @@ test "a retired name that comes back narrower had the wider range before" {
 }
 
 test "a lump's range isn't handed back to its parents" {
-  expect range_of_a("C,x", [lump("2010-01-01", ["A", "D"], "C")]).is_empty()
+  expect range_of_a("C,x", [lump("2010-01-01", ["A", "D"], "C")]) is none
 }
 
 // Returns what a split of Old into A and B, which comes before `later`, makes of a sighting.
@@ -135,7 +135,7 @@ test "a renamed species isn't ruled out where its new name is listed, even for a
 
 test "a name that comes back for a wider lump has no earlier range" {
   later = [lump("2010-01-01", ["A", "C"], "D"), lump("2020-01-01", ["D", "E"], "A")]
-  expect range_of_a("{rows_around_a}C,North\nE,South", later).is_empty()
+  expect range_of_a("{rows_around_a}C,North\nE,South", later) is none
 }
 
 test "a lump that's split again gives its parents their own ranges" {

@@ -10,16 +10,22 @@ pub data Area { region: Place, shared: Places = [] }
 
 // These are kept in order, so that a location is quickly found among thousands.
 pub type Places = List<Place> where it.is_sorted_by(place => place[..])
-pub type Range = List<Area> where it.is_sorted_by(area => area.region[..])
+pub type Range = List<Area> where it.size > 0, it.is_sorted_by(area => area.region[..])
 
-pub fn range_of(areas: [Area]) -> Range {
-  claim every area: Area { result.has(area) == areas.has(area) }
+// Returns none if there are no areas, since a species that's listed nowhere could be anywhere.
+pub fn range_of(areas: [Area]) -> Range? {
+  claim (result is none) == areas.is_empty()
+  claim if result is some(range) {
+    every area: Area { range.has(area) == areas.has(area) }
+  }
 
-  areas.sorted_by(area => area.region[..])
+  if areas.is_empty() { return none }
+  sorted: Range = areas.sorted_by(area => area.region[..])
+  sorted
 }
 
-// One of the species that a split makes. Its range is empty if it's unknown.
-pub data Daughter { species: Species, range: Range = [] }
+// One of the species that a split makes. Its range is none if it's unknown.
+pub data Daughter { species: Species, range: Range? = none }
 
 pub type Daughters = List<Daughter> where it.size >= 2
 pub data Split { parent: Species, daughters: Daughters, is_by_location: Bool }
@@ -44,41 +50,47 @@ pub spec fn occurs(range: [Area], location: Place) -> Bool {
   }
 }
 
+// A species whose range is unknown may occur anywhere, and is known to occur nowhere.
 fn Daughter.may_occur_at(self, location: Place) -> Bool {
-  claim result == may_occur(@range, location)
+  claim result == if @range is some(range) { may_occur(range, location) } else { true }
 
-  not find_meeting(@range, area => area.region, location).is_empty()
+  range = @range else return true
+  not find_meeting(range, area => area.region, location).is_empty()
 }
 
 fn Daughter.occurs_at(self, location: Place) -> Bool {
-  claim result == occurs(@range, location)
+  claim result == (@range is some(range) and occurs(range, location))
 
-  find_meeting(@range, area => area.region, location).any(at => {
-    find_meeting(@range[at].shared, place => place, location).is_empty()
+  range = @range else return false
+  find_meeting(range, area => area.region, location).any(at => {
+    find_meeting(range[at].shared, place => place, location).is_empty()
   })
 }
 
 pub fn Split.decide(self, location: Place?) -> Verdict {
   claim (result is :only(_))
     == (@is_by_location
-      and (every daughter in @daughters { daughter.range.size > 0 })
+      and (every daughter in @daughters { daughter.range is not none })
       and location is some(place)
-      and @daughters.count(daughter => may_occur(daughter.range, place)) == 1
-      and any daughter in @daughters { occurs(daughter.range, place) })
+      and @daughters.count(daughter => daughter.range is some(range) and may_occur(range, place))
+        == 1
+      and any daughter in @daughters { daughter.range is some(range) and occurs(range, place) })
   claim if result is :only(chosen) and location is some(place) {
-    any daughter in @daughters { daughter.species == chosen and occurs(daughter.range, place) }
+    any daughter in @daughters {
+      daughter.species == chosen and daughter.range is some(range) and occurs(range, place)
+    }
   }
 
   // The harm: a species that lives there, or might for all we know, is never ruled out.
   claim if result is :only(chosen) and location is some(place) {
     every daughter in @daughters {
-      if daughter.range.size == 0 or may_occur(daughter.range, place) { daughter.species == chosen }
+      daughter.species == chosen or (daughter.range is some(range) and not may_occur(range, place))
     }
   }
 
   if not @is_by_location { return :undecided(:not_by_location) }
   place = location else return :undecided(:no_location)
-  unmapped = @species_where(daughter => daughter.range.is_empty())
+  unmapped = @species_where(daughter => daughter.range is none)
   if not unmapped.is_empty() { return :undecided(:unknown_range(unmapped)) }
 
   present = @species_where(daughter => daughter.occurs_at(place))
