@@ -103,6 +103,6 @@ fn remove_all(edit list: Set<Species>, removed: [Species]) {
 
 pub fn History.net_change(self, kind: Kind) -> Int {
   @entries.sum(entry => {
-    if entry.kind == kind { entry.effect.added.size - entry.effect.removed.size } else { 0 }
+    if entry.cause.kind() == kind { entry.effect.added.size - entry.effect.removed.size } else { 0 }
   })
 }

@@ -10,9 +10,23 @@ import ./splits { Species }
 
 pub type Kind = sighting | split | lump | rename
 
-// `subject` is a sighting's line, the species that was split or renamed, or what a lump made.
+pub type Cause =
+  | sighting(line: Size)
+  | split(parent: Species)
+  | lump(into: Species)
+  | rename(old_name: Species)
+
+pub fn Cause.kind(self) -> Kind {
+  match self {
+    :sighting(_) => :sighting
+    :split(_) => :split
+    :lump(_) => :lump
+    :rename(_) => :rename
+  }
+}
+
 // `count` is the size of the list afterward.
-pub data Entry { date: Date, kind: Kind, subject: Text, effect: Effect, count: Size }
+pub data Entry { date: Date, cause: Cause, effect: Effect, count: Size }
 
 // `uncertain` has the sightings that became ambiguous, and `settled` those that stopped being so.
 pub data Effect {
@@ -230,8 +244,8 @@ fn State.join(edit self, at: Position, migrated: Migrated) -> Entry {
     effect.added.push(species)
   }
 
-  subject = "{migrated.sighting.source.line}"
-  Entry { date: joins_on(migrated.sighting), kind: :sighting, subject, effect, count: @list.size }
+  cause = Cause.sighting(migrated.sighting.source.line)
+  Entry { date: joins_on(migrated.sighting), cause, effect, count: @list.size }
 }
 
 fn State.revise(edit self, revision: Revision, sightings: [Migrated]) -> Entry {
@@ -296,8 +310,7 @@ fn State.revise(edit self, revision: Revision, sightings: [Migrated]) -> Entry {
   // Every sighting of a parent was just revised, so it stays only if one of those is settled as it.
   effect.added = add_new(edit @list, found.keys())
   effect.removed = remove_listed(edit @list, parents.filter(parent => not found.has(parent)))
-  (kind, subject) = kind_and_subject(revision)
-  Entry { date: revision.date, kind, subject, effect, count: @list.size }
+  Entry { date: revision.date, cause: cause_of(revision), effect, count: @list.size }
 }
 
 // Returns those that weren't on the list.
@@ -332,11 +345,11 @@ fn remove_listed(edit list: Set<Species>, gone: [Species]) -> List<Species> {
   removed
 }
 
-fn kind_and_subject(revision: Revision) -> (Kind, Species) {
+fn cause_of(revision: Revision) -> Cause {
   match revision.change {
-    :split(split) => (:split, split.parent)
-    :rename(rename) => (:rename, rename.parent)
-    :lump(lump) => (:lump, lump.species)
+    :split(split) => :split(split.parent)
+    :lump(lump) => :lump(lump.species)
+    :rename(rename) => :rename(rename.parent)
   }
 }
 

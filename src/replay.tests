@@ -12,7 +12,7 @@ fn entries_for(table: [Revision], rows: [Str]) -> List<Entry> {
 
 fn outline(history: [Entry]) -> List<Text> {
   history.map(entry => {
-    "{entry.date} {entry.kind.name} {entry.subject}: {entry.effect.added.join(" ")} = {entry.count}"
+    "{entry.date} {entry.cause}: {entry.effect.added.join(" ")} = {entry.count}"
   })
 }
 
@@ -23,16 +23,16 @@ fn east_west() -> Revision {
 test "a day's sightings join in order of line, before its revisions" {
   rows = ["2010-07-02,Jay,w,", "2010-07-01,Old,w,", "2010-07-01,Tit,w,", "2010-07-01,Old,w,"]
   expect outline(entries_for([east_west()], rows)) == [
-    "2010-07-01 sighting 3: Old = 1",
-    "2010-07-01 sighting 4: Tit = 2",
-    "2010-07-01 split Old: West = 2",
-    "2010-07-02 sighting 2: Jay = 3",
+    "2010-07-01 sighting(3): Old = 1",
+    "2010-07-01 sighting(4): Tit = 2",
+    "2010-07-01 split(\"Old\"): West = 2",
+    "2010-07-02 sighting(2): Jay = 3",
   ]
 }
 
 test "a sighting joins on the later of its dates, as earlier revisions left it" {
   row = each("2015-01-01,Old,w,", "2015-01-01,Old,w,2001-01-01", "2001-01-01,Old,w,2015-01-01")
-  expect outline(entries_for([east_west()], [row])) == ["2015-01-01 sighting 2: West = 1"]
+  expect outline(entries_for([east_west()], [row])) == ["2015-01-01 sighting(2): West = 1"]
 }
 
 test "a sighting that joins ambiguous has no entry, and a lump settles it just once" {
@@ -52,7 +52,7 @@ test "a species that's on the list before and after is neither added nor removed
     == Effect { uncertain: [0] }
 
   merged = entries_for([rename("2010-07-01", "B", "A")], ["2001-01-01,A,,", "2001-01-01,B,,"])
-  expect merged[2].kind is :rename and merged[2].effect == Effect { removed: ["B"] }
+  expect merged[2].cause == :rename("B") and merged[2].effect == Effect { removed: ["B"] }
 }
 
 test "a guess is ambiguous, so a revision can settle it or make one" {

@@ -7,7 +7,7 @@ import ./migration { Migrated, Sighting }
 import ./names
 import ./ranges { FirstLines }
 import ./reasons
-import ./replay { Entry, Kind }
+import ./replay { Cause, Entry, Kind }
 import ./splits { Species }
 
 // The summary begins the text. The history and then the warning are printed after it, and each is
@@ -123,11 +123,13 @@ fn indented_below(heading: Str, entries: [List<Text>]) -> Text {
   text
 }
 
-table wording(kind: Kind) -> Str {
-  :sighting => "sighting on line"
-  :split    => "split of"
-  :lump     => "lump into"
-  :rename   => "rename of"
+fn wording(cause: Cause) -> Text {
+  match cause {
+    :sighting(line) => "sighting on line {line}"
+    :split(parent) => "split of {parent}"
+    :lump(species) => "lump into {species}"
+    :rename(old_name) => "rename of {old_name}"
+  }
 }
 
 fn history_text(history: History) -> Text {
@@ -168,7 +170,7 @@ fn entry_line(entry: Entry) -> Text {
     + in_list_order(effect.removed).map(species => "-{species}")
   if not effect.uncertain.is_empty() { parts.push("{effect.uncertain.size} uncertain") }
   if not effect.settled.is_empty() { parts.push("{effect.settled.size} settled") }
-  "{entry.date} {wording(entry.kind)} {entry.subject}: {parts.join("; ")} = {entry.count}"
+  "{entry.date} {wording(entry.cause)}: {parts.join("; ")} = {entry.count}"
 }
 
 fn gain(species: Species, group: Group) -> List<Text> {
