@@ -86,19 +86,11 @@ fn changed_by(take list: Set<Species>, entries: [Entry]) -> Set<Species> {
   }
 
   for entry in entries {
-    remove_all(edit list, entry.effect.removed)
+    _ = replay.remove_listed(edit list, entry.effect.removed)
     list.extend(entry.effect.added)
   }
 
   list
-}
-
-fn remove_all(edit list: Set<Species>, removed: [Species]) {
-  claim every species: Species {
-    list.has(species) == ((old list).has(species) and not removed.has(species))
-  }
-
-  for species in removed { list.swap_remove(species) }
 }
 
 pub fn History.net_change(self, kind: Kind) -> Int {

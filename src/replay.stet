@@ -330,7 +330,7 @@ fn add_new(edit list: Set<Species>, offered: [Species]) -> List<Species> {
 }
 
 // Returns those that were on the list.
-fn remove_listed(edit list: Set<Species>, gone: [Species]) -> List<Species> {
+pub fn remove_listed(edit list: Set<Species>, gone: [Species]) -> List<Species> {
   claim list.size == (old list).size - result.size
   claim every species: Species {
     list.has(species) == ((old list).has(species) and not gone.has(species))
