@@ -1,5 +1,6 @@
 // The life list before and after the revisions.
-import ./migration { Migrated }
+import time { Date }
+import ./migration { Migrated, Sighting }
 import ./names { is_one_species }
 import ./splits { Species }
 
@@ -42,11 +43,16 @@ pub fn LifeLists.of(sightings: [Migrated]) -> LifeLists {
   claim result.after.size <= sightings.count(each => each.outcome.candidates.size == 1)
 
   var before = Set<Species>(), after = Set<Species>()
-  for migrated in sightings {
-    if is_one_species(migrated.sighting.species) { before.add(migrated.sighting.species) }
+  for done, migrated in sightings {
+    invariant every species: Species {
+      before.has(species) == any each in sightings[..done] { each.sighting.species == species }
+    }
+
+    before.add(migrated.sighting.species)
     if settled_species(migrated) is some(species) { after.add(species) }
   }
 
+  before.retain(species => is_one_species(species))
   LifeLists { before, after }
 }
 
@@ -69,3 +75,46 @@ pub fn LifeLists.lost(self) -> List<Species> {
 
   @before.difference(@after).keys().sorted()
 }
+
+pub spec fn comes_before(one: Sighting, other: Sighting) -> Bool {
+  one.date < other.date or (one.date == other.date and one.source.line < other.source.line)
+}
+
+// Each species of the life list, with the first sighting that ended up settled as it.
+pub fn first_sightings(sightings: [Migrated]) -> Map<Species, read Sighting> {
+  claim every species: Species {
+    result.has(species)
+      == (is_one_species(species)
+        and any each in sightings { each.outcome.candidates == [species] })
+  }
+
+  claim every species, first in result {
+    any each in sightings {
+      each.sighting == first and each.outcome.candidates == [species]
+    }
+  }
+
+  claim every species, first in result {
+    every each in sightings {
+      if each.outcome.candidates == [species] { not comes_before(each.sighting, first) }
+    }
+  }
+
+  var firsts = Map<Species, read Sighting>()
+  for done, migrated in sightings {
+    invariant every species: Species {
+      firsts.has(species) == any each in sightings[..done] { each.outcome.candidates == [species] }
+    }
+
+    [species] = migrated.outcome.candidates else continue
+    if firsts.get(species) is some(first) and rank(first) <= rank(migrated.sighting) { continue }
+    firsts[species] = migrated.sighting
+  }
+
+  // It's quicker to check each name once than to check it for each sighting.
+  firsts.retain((species, _) => is_one_species(species))
+  firsts
+}
+
+// Sightings are in order of date, and then of line.
+pub fn rank(sighting: Sighting) -> (Date, Size) { (sighting.date, sighting.source.line) }

@@ -1,11 +1,9 @@
 // The life list as a spreadsheet, numbered in the order that the species were first seen.
 import csv
 import printf
-import time { Date }
 import ./checklists { Layout }
-import ./life_list { LifeLists }
+import ./life_list { LifeLists, comes_before }
 import ./migration { Migrated, Sighting }
-import ./names { is_one_species }
 import ./sheet
 import ./splits { Species }
 
@@ -59,10 +57,6 @@ fn row(number: Int, lifer: Lifer, layout: Layout) -> List<Text> {
   ]
 }
 
-spec fn comes_before(one: Sighting, other: Sighting) -> Bool {
-  one.date < other.date or (one.date == other.date and one.source.line < other.source.line)
-}
-
 fn lifers(sightings: [Migrated]) -> List<Lifer> {
   // The harm: the list never lacks a species of my life list, adds one or counts one twice.
   claim every species: Species {
@@ -90,42 +84,11 @@ fn lifers(sightings: [Migrated]) -> List<Lifer> {
     not comes_before(result[at].sighting, result[at - 1].sighting)
   }
 
-  firsts = first_sightings(sightings)
+  firsts = life_list.first_sightings(sightings)
   unsorted = firsts.map((species, sighting) => Lifer { species, sighting })
   prove every species, _ in firsts {
     any lifer in unsorted { lifer.species == species }
   }
 
-  unsorted.sorted_by(lifer => rank(lifer.sighting))
+  unsorted.sorted_by(lifer => life_list.rank(lifer.sighting))
 }
-
-fn first_sightings(sightings: [Migrated]) -> Map<Species, Sighting> {
-  claim every species: Species {
-    result.has(species)
-      == (is_one_species(species)
-        and any each in sightings { each.outcome.candidates == [species] })
-  }
-
-  claim every species, first in result {
-    any each in sightings {
-      each.sighting == first and each.outcome.candidates == [species]
-    }
-  }
-
-  claim every species, first in result {
-    every each in sightings {
-      if each.outcome.candidates == [species] { not comes_before(each.sighting, first) }
-    }
-  }
-
-  var firsts = Map<Species, Sighting>()
-  for migrated in sightings {
-    species = life_list.settled_species(migrated) else continue
-    if firsts.get(species) is some(first) and rank(first) <= rank(migrated.sighting) { continue }
-    firsts[species] = migrated.sighting
-  }
-
-  firsts
-}
-
-fn rank(sighting: Sighting) -> (Date, Size) { (sighting.date, sighting.source.line) }

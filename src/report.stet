@@ -59,7 +59,7 @@ pub fn write(sightings: [Migrated], unused_ranges: FirstLines, history: History?
     section("Left uncertain", index.by_candidates.keys()
       .sorted()
       .map(candidates => { doubt(candidates, index.by_candidates[candidates], lists) })),
-    section("Life list", first_sightings(lists, index)),
+    section("Life list", life_list_lines(sightings)),
   ]
 
   var warning = ""
@@ -219,9 +219,10 @@ fn prospect(candidates: [Species], lists: LifeLists) -> Text {
   "{reasons.join(missing, "or")} would be new"
 }
 
-fn first_sightings(lists: LifeLists, index: Index) -> List<List<Text>> {
-  rows: List<List<Text>> = in_list_order(lists.after.keys()).map(species => {
-    first = index.by_settled[species][0].sighting
+fn life_list_lines(sightings: [Migrated]) -> List<List<Text>> {
+  firsts = life_list.first_sightings(sightings)
+  rows: List<List<Text>> = in_list_order(firsts.keys()).map(species => {
+    first = firsts[species]
     [species, "{first.date}", first.source.location]
   })
 
