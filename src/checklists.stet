@@ -1,5 +1,4 @@
 // Reads the birder's sightings, and writes them back with their new species.
-import csv
 import time { Date }
 import unicode
 import ./life_list
@@ -140,29 +139,12 @@ pub fn write(layout: Layout, sightings: [Migrated]) -> Text {
 
   var table = updated_rows(sightings, layout.species_column)
   table.insert(0, layout.header + added_columns)
-  csv_text(table)
+  sheet.write(table)
 }
 
 // Whether the text has a header such as `write` gives it, which no sightings file may have.
 pub fn looks_written(text: Str) -> Bool {
-  var reader = csv.reader(text, ',')
-  has_header = reader.next() catch _ { return false }
-  has_header and reader.row.ends_with(added_columns)
-}
-
-pub fn csv_text(table: [List<Text>]) -> Text {
-  proved require every row in table { row.size > 0 }
-  claim csv.has_same_cells(table, sheet.rows_of(result))
-
-  var writer = csv.Writer.for_programs(',', line_ending: :lf)
-  for at, row in table {
-    spec before = writer.pending_text()
-    writer.write_row(row)
-    proof csv.written_table_grows(writer.pending_text(), before, table, at, writer)
-  }
-
-  proof csv.written_table_reads_back(writer.pending_text(), table, ',', false)
-  writer.take_text()
+  sheet.header_of(text) is some(header) and header.ends_with(added_columns)
 }
 
 fn updated_rows(sightings: [Migrated], species_column: Size) -> List<List<Text>> {

@@ -1,3 +1,4 @@
+import csv
 import ./helpers { daughter, marks, mistakes_in, split }
 
 fn updated(text: Str) -> Text {

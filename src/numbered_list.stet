@@ -1,5 +1,4 @@
 // The life list as a spreadsheet, numbered in the order that the species were first seen.
-import csv
 import printf
 import ./checklists { Layout }
 import ./life_list { LifeLists, comes_before }
@@ -25,15 +24,11 @@ pub fn write(layout: Layout, sightings: [Migrated]) -> NumberedList {
 
   listed = lifers(sightings)
   rows = List.filled_by(listed.size, at => row(at + 1, listed[at], layout))
-  NumberedList { lifers: listed, text: checklists.csv_text([header] + rows) }
+  NumberedList { lifers: listed, text: sheet.write([header] + rows) }
 }
 
 // Whether the text has the header that `write` gives it.
-pub fn looks_written(text: Str) -> Bool {
-  var reader = csv.reader(text, ',')
-  has_header = reader.next() catch _ { return false }
-  has_header and reader.row == header
-}
+pub fn looks_written(text: Str) -> Bool { sheet.header_of(text) == header }
 
 // The line that's printed once the list has been saved.
 pub fn NumberedList.summary(self, file: Str) -> Text {

@@ -1,4 +1,5 @@
-// Reads a CSV file that a person keeps, and gathers its mistakes so that one run shows them all.
+// Reads and writes CSV. In a file that a person keeps, it gathers the mistakes so that one run
+// shows them all.
 import csv
 import time { Date }
 import unicode
@@ -180,4 +181,26 @@ pub fn Row.date(self, column: Str) -> Date {
 pub fn Row.place(self, column: Str) -> Place {
   cell = @required(column)
   places.parse(cell) else fail @mistake("{column} \"{cell}\" has a blank part")
+}
+
+// Returns the first row as it's written, or none if that's missing or malformed.
+pub fn header_of(text: Str) -> List<Text>? {
+  var reader = csv.reader(text, ',')
+  has_header = reader.next() catch _ { return none }
+  if has_header { copy reader.row } else { none }
+}
+
+pub fn write(table: [List<Text>]) -> Text {
+  proved require every row in table { row.size > 0 }
+  claim csv.has_same_cells(table, rows_of(result))
+
+  var writer = csv.Writer.for_programs(',', line_ending: :lf)
+  for at, row in table {
+    spec before = writer.pending_text()
+    writer.write_row(row)
+    proof csv.written_table_grows(writer.pending_text(), before, table, at, writer)
+  }
+
+  proof csv.written_table_reads_back(writer.pending_text(), table, ',', false)
+  writer.take_text()
 }

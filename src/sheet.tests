@@ -57,3 +57,8 @@ test "wherever a lone quote is typed, the file is refused or each typed row is r
     }
   }
 }
+
+test "a file's header is its first row as it's written, whatever follows" {
+  expect header_of("\u{feff}\"a\", B\r\n\"") == ["a", " B"]
+  expect header_of(each("", "\"a,b")) is none
+}
