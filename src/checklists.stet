@@ -52,25 +52,31 @@ pub fn read(text: Str, revised: Set<Species>, edit spellings: Spellings) -> Chec
   }
 
   var table = sheet.open(text, ["date", "species", "location"])
-  if table.find("original_species") is not none {
+  if table.has("original_species") {
     // Its names would be revised a second time, and its candidates taken for one species.
     fail sheet.reject(table.header_line, "this file is already migrated, so use the original")
   }
 
-  if added_columns.first_where(column => table.find(column) is not none) is some(column) {
+  if added_columns.first_where(column => table.has(column)) is some(column) {
     fail sheet.reject(table.header_line, "rename the column {column}, which the output needs")
   }
 
-  species_column = table.find("species") else panic("that column is required")
-  date_column = table.find("date") else panic("that column is required")
-  location_column = table.find("location") else panic("that column is required")
+  layout = Layout {
+    header: table.header,
+    species_column: table.position_of("species"),
+    date_column: table.position_of("date"),
+    location_column: table.position_of("location"),
+  }
+
+  // This is `read_rows` written out. That only claims how many items it makes, and the proof that
+  // no sighting is lost needs to know which row each one came from.
   var sightings = List<Sighting>()
   while table.next_row() {
     invariant if table.mistakes.is_empty() {
       cells_of(sightings) + table.rows_left() == sheet.without_blanks(rows[1..])
     }
 
-    invariant every sighting in sightings { has_date_in(sighting, date_column) }
+    invariant every sighting in sightings { has_date_in(sighting, layout.date_column) }
 
     sightings.push(read_sighting(table.row(), revised, edit spellings)) catch mistake {
       table.note(mistake)
@@ -78,7 +84,6 @@ pub fn read(text: Str, revised: Set<Species>, edit spellings: Spellings) -> Chec
   }
 
   table.finish()
-  layout = Layout { header: table.header, species_column, date_column, location_column }
   Checklists { layout, sightings }
 }
 

@@ -71,6 +71,10 @@ pub fn open(text: Str, required: [Str]) -> Sheet {
       and result.rows_left() == without_blanks(rows_of(text)[1..])
   }
 
+  claim if succeeds {
+    every column in required { result.has(column) }
+  }
+
   var reader = csv.reader(text, ',')
   has_header = reader.next() catch e { fail reject(e.line, "{e.kind.message()}") }
   if not has_header { fail reject(1, "expected the header {required.join(",")}") }
@@ -92,8 +96,13 @@ pub fn open(text: Str, required: [Str]) -> Sheet {
   Sheet { header: copy reader.row, header_line: reader.line, columns, reader }
 }
 
-// Returns the column's position.
-pub fn Sheet.find(self, column: Str) -> Size? { @columns.get(column) }
+pub fn Sheet.has(self, column: Str) -> Bool { @columns.has(column) }
+
+pub fn Sheet.position_of(self, column: Str) -> Size {
+  proved require @has(column)
+
+  @columns[column]
+}
 
 // Moves to the next row that isn't wholly blank, and returns false if there's none. A row that's
 // malformed is noted as a mistake and passed over.
