@@ -25,3 +25,5 @@ pub Options is cli.Cli {
 }
 
 pub fn Options.period(self) -> Period { Period { since: @since, until: @until } }
+
+pub fn Options.inputs(self) -> List<cli.File> { [@sightings, @revisions, @ranges] }

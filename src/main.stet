@@ -7,10 +7,10 @@ import system
 import ./command_line { Options }
 import ./failures { Failure }
 import ./protection { check_list_is_replaceable, check_out_is_replaceable }
-import ./results { OutputFile, Results, prepare }
+import ./results { ListFile, ResultFile, Results, prepare, result_names }
 
 // The folder is swapped in whole, so that the report always matches the checklists beside it.
-fn save(out: Path, files: [OutputFile]) {
+fn save(out: Path, files: [ResultFile]) {
   tree_options = system.TreeOptions {
     max_total_bytes: Size.largest(),
     mode: 0o666,
@@ -18,29 +18,39 @@ fn save(out: Path, files: [OutputFile]) {
   }
 
   file_trees.save_tree_with(out, tree_options, (edit tree) => {
-    for file in files { tree.add_file(file.name, add => add(file.contents)) }
+    for file in files {
+      tree.add_file(file.kind.file_name, add => add(file.contents))
+    }
   })
+}
+
+// Returns the line to print.
+fn save_list(options: Options, list: ListFile) -> Text {
+  // It's checked again, since a link that led nowhere may now lead to one of the new results.
+  check_list_is_replaceable(options, list.file)
+  io.save(list.file.path(), list.numbered.text) catch e { fail Failure.unsaved(list.file, e) }
+  list.numbered.summary(list.file.text())
 }
 
 fn run(options: Options) {
   claim before save(out, saved) {
     out == options.out.path()
       and (any prepare(given) returned results { given == options and saved == results.files })
-      and check_out_is_replaceable(options, saved) returned _
+      and check_out_is_replaceable(options) returned _
   }
 
   claim before io.save(path, text, _) {
     options.list is some(file)
       and path == file.path()
       and (any prepare(given) returned results {
-        given == options and results.list is some(numbered) and text == numbered.text.bytes
+        given == options and results.list is some(list) and text == list.numbered.text.bytes
       })
-      and check_list_is_replaceable(options, file, _) returned _
+      and check_list_is_replaceable(options, file) returned _
   }
 
   // Saving the folder would remove a file of mine that --list names there.
-  claim before save(_, saved) {
-    if options.list is some(file) { check_list_is_replaceable(options, file, saved) returned _ }
+  claim before save(_, _) {
+    if options.list is some(file) { check_list_is_replaceable(options, file) returned _ }
   }
 
   claim if succeeds { save returned _ }
@@ -48,31 +58,15 @@ fn run(options: Options) {
   claim never uses files except [files.read, save, io.save]
 
   Results { summary, files, list } = prepare(options)
-  check_out_is_replaceable(options, files) catch io.Error(e) {
-    fail Failure.of(:write_failed, e.unquoted())
-  }
-
-  if options.list is some(file) {
-    check_list_is_replaceable(options, file, files) catch io.Error(e) {
-      fail Failure.unsaved(file, e)
-    }
-  }
+  check_out_is_replaceable(options)
+  if list is some(asked_for) { check_list_is_replaceable(options, asked_for.file) }
 
   save(options.out.path(), files) catch e {
     fail Failure.of(:write_failed, "couldn't save {options.out}: {e}")
   }
 
-  var printed = "{summary}Wrote checklists.csv and report.txt in {options.out}"
-  if options.list is some(file) and list is some(numbered) {
-    // It's checked again, since a link that led nowhere may now lead to one of the new results.
-    check_list_is_replaceable(options, file, files) catch io.Error(e) {
-      fail Failure.unsaved(file, e)
-    }
-
-    io.save(file.path(), numbered.text) catch e { fail Failure.unsaved(file, e) }
-    printed.add("\n{numbered.summary(file.text())}")
-  }
-
+  var printed = "{summary}Wrote {result_names().join(" and ")} in {options.out}"
+  if list is some(asked_for) { printed.add("\n{save_list(options, asked_for)}") }
   Console.print(printed)
 }
 

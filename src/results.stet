@@ -18,8 +18,28 @@ import ./revisions { Revision }
 import ./sheet { Rejected }
 import ./splits { Species }
 
-pub data OutputFile { name: Text, contents: Text }
-pub data Results { summary: Text, files: List<OutputFile>, list: NumberedList? }
+// The files of the --out folder.
+pub table ResultKind | file_name: Str {
+  checklists         | "checklists.csv"
+  report             | "report.txt"
+}
+
+pub fn result_names() -> List<Text> { ResultKind.all.map(kind => copy kind.file_name) }
+
+// Whether the text begins as this result does.
+pub fn ResultKind.looks_written(self, text: Str) -> Bool {
+  match self {
+    :checklists => checklists.looks_written(text)
+    :report => report.looks_written(text)
+  }
+}
+
+pub data ResultFile { kind: ResultKind, contents: Text }
+
+// The numbered list, with the file that --list names for it.
+pub data ListFile { file: cli.File, numbered: NumberedList }
+
+pub data Results { summary: Text, files: List<ResultFile>, list: ListFile? }
 
 fn load<T: Owned>(file: cli.File, parse: fn(Str) -> T fails Rejected) -> T {
   text = io.read_text(file.path()) catch e { fail Failure.of(:bad_argument, e.unquoted()) }
@@ -62,14 +82,14 @@ pub fn prepare(options: Options) -> Results {
           asked_for = history_for(options.period(), table, migrated)
           written = report.write(migrated, regions.unused(revisions.names_in(listed)), asked_for)
           result.files.size == 2
-            and result.files[0].name == "checklists.csv"
+            and result.files[0].kind.file_name == "checklists.csv"
             and result.files[0].contents == checklists.write(recorded.layout, migrated)
-            and result.files[1].name == "report.txt"
+            and result.files[1].kind.file_name == "report.txt"
             and result.files[1].contents == written.text
             and result.summary == written.summary + written.history + written.warning
-            and (result.list is none) == (options.list is none)
+            and result.list?.file == options.list
             and if result.list is some(list) {
-              list == numbered_list.write(recorded.layout, migrated)
+              list.numbered == numbered_list.write(recorded.layout, migrated)
             }
         }
       }
@@ -117,9 +137,11 @@ pub fn prepare(options: Options) -> Results {
   Results {
     summary: written.summary + written.history + written.warning,
     files: [
-      OutputFile { name: "checklists.csv", contents: checklists.write(recorded.layout, migrated) },
-      OutputFile { name: "report.txt", contents: written.text },
+      ResultFile { kind: :checklists, contents: checklists.write(recorded.layout, migrated) },
+      ResultFile { kind: :report, contents: written.text },
     ],
-    list: if options.list is none { none } else { numbered_list.write(recorded.layout, migrated) },
+    list: options.list.map(file => {
+      ListFile { file, numbered: numbered_list.write(recorded.layout, migrated) }
+    }),
   }
 }
