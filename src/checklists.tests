@@ -1,12 +1,10 @@
 import csv
-import ./helpers { daughter, marks, mistakes_in, split }
+import ./helpers { daughter, marks, migrate_file, mistakes_in, split }
 
 fn updated(text: Str) -> Text {
-  var spellings = Spellings.new()
-  _ = spellings.species("Old")
   revision = split("2010-07-01", "Old", [daughter("New", ["w"]), daughter("Old", ["e"])])
-  checklists = read(text, Set(), edit spellings)
-  write(checklists.layout, migration.migrate([Frozen.of(revision)], checklists.sightings))
+  migrated = migrate_file(text, [revision])
+  write(migrated.layout, migrated.sightings)
 }
 
 test "each sighting keeps its place, its cells and its name, even if it's a repeat" {
@@ -87,7 +85,7 @@ test "any note is copied exactly, unless it's what ditto marks would make" (note
   check_note(note)
 }
 
-test "so is every short one with commas, quotes and line breaks" {
+test "every short note of commas, quotes and line breaks is copied, or refused as a ditto mark" {
   var notes: List<Text> = [""]
   for _ in 0..4 {
     notes = notes.flat_map(start => "a \t\u{200e},\"\n\r".char_list().map(next => "{start}{next}"))

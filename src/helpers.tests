@@ -1,5 +1,8 @@
 // Short ways to write the values that tests need.
 import time { Date }
+import ./checklists { Layout }
+import ./migration { Candidates, Migrated, Outcome, Sighting, Source }
+import ./names { Spellings }
 import ./places { Place }
 import ./revisions { Lump, Rename, Revision }
 import ./sheet { Rejected }
@@ -38,6 +41,43 @@ pub fn lump(date: Str, parents: [Text], species: Str) -> Revision {
 
 pub fn rename(date: Str, parent: Str, species: Str) -> Revision {
   Revision { date: day(date), change: :rename(Rename { parent, species }) }
+}
+
+pub fn east_west() -> Revision {
+  split("2010-07-01", "Old", [daughter("West", ["w", "both"]), daughter("East", ["e", "both"])])
+}
+
+pub fn frozen(table: [Revision]) -> List<Frozen<Revision>> {
+  table.map(revision => Frozen.of(revision))
+}
+
+// A sighting that ended up with these candidates.
+pub fn became(
+  species: Str,
+  candidates: [Text],
+  date: Str = "2000-01-01",
+  line: Size = 2,
+) -> Migrated {
+  listed = Candidates.of(copy candidates) else panic("there's a candidate")
+  (seen_on, source) = (day(date), Source { line })
+  Migrated {
+    sighting: Sighting { species, date: seen_on, named_on: seen_on, location: none, source },
+    outcome: Outcome { candidates: listed, applied: [] },
+  }
+}
+
+pub data MigratedFile { layout: Layout, table: List<Frozen<Revision>>, sightings: List<Migrated> }
+
+// Reads a sightings file, and takes it through revisions whose splits already have their ranges. As
+// in a real run, the revisions' spellings come first.
+pub fn migrate_file(text: Str, listed: [Revision]) -> MigratedFile {
+  var spellings = Spellings.new()
+  revised = revisions.names_in(listed)
+  for name in revised { _ = spellings.species(name) }
+  recorded = checklists.read(text, revised, edit spellings)
+  table = frozen(listed)
+  sightings = migration.migrate(table, recorded.sightings)
+  MigratedFile { layout: recorded.layout, table, sightings }
 }
 
 pub fn mistakes_in<T>(read_file: fn() -> T fails Rejected) -> List<Text> {

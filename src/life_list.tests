@@ -1,14 +1,4 @@
-import ./helpers { day }
-import ./migration { Candidates, Outcome, Sighting }
-
-fn became(species: Str, candidates: [Text]) -> Migrated {
-  date = day("2000-01-01")
-  listed = Candidates.of(copy candidates) else panic("there's a candidate")
-  Migrated {
-    sighting: Sighting { species, date, named_on: date, location: none },
-    outcome: Outcome { candidates: listed, applied: [] },
-  }
-}
+import ./helpers { became }
 
 test "a split gains its species and loses its parent" {
   lists = LifeLists.of([became("Old", ["West"]), became("Old", ["East"]), became("Jay", ["Jay"])])

@@ -230,7 +230,8 @@ test "a name is taken whole if a revision has the whole of it" with scenarios {
   })
 }
 
-test "or if it's doubtful, its brackets don't pair up or nothing would be left" with scenarios {
+test "a name is taken whole if it's doubtful, its brackets don't pair up or nothing would be left"
+    with scenarios {
   sightings = """
     2015-05-09,Merlin,US/Maine
     2015-05-09,Merlin (Taiga,US/Maine
@@ -458,7 +459,7 @@ test "a period that ends before it begins is refused" with scenarios {
   })
 }
 
-test "so is a date that isn't valid" with scenarios {
+test "a period is refused if a date isn't valid" with scenarios {
   option = each("--since", "--until")
   date = each("2023-02-29", "2024-1-1", "2024", "20240101")
   with_tool(() => {
@@ -539,7 +540,8 @@ test "a folder of the user's own files is never replaced" with scenarios {
   })
 }
 
-test "nor is one whose files happen to have the results' names" with scenarios {
+test "a folder of the user's own files isn't replaced because they have the results' names"
+    with scenarios {
   with_tool(() => {
     write_file("out/checklists.csv", seen)
     write_file("out/report.txt", "My trip to Oregon")
@@ -804,7 +806,7 @@ test "the list never overwrites an input, a result or another file of the birder
   })
 }
 
-test "it does replace an empty file, or a list that a spreadsheet saved again" with scenarios {
+test "the list replaces an empty file, or a list that a spreadsheet saved again" with scenarios {
   had = each("", list_header, "\u{feff}\"number\",species,date,location,original_species\r\n1,Jay")
   with_tool(() => {
     write_file("life.csv", had)
@@ -837,7 +839,8 @@ test "the list can be kept in the --out folder, year after year" with scenarios 
   })
 }
 
-test "but naming the birder's own file there doesn't let the folder be replaced" with scenarios {
+test "--list naming the birder's own file in the --out folder doesn't let that be replaced"
+    with scenarios {
   with_tool(() => {
     expect run_command(command).exit_code == 0
     write_file("out/life.csv", "mine")
@@ -878,7 +881,7 @@ test "ditto marks don't hide a sighting" with scenarios {
   })
 }
 
-test "nor a range or a revision" with scenarios {
+test "ditto marks don't hide a range or a revision" with scenarios {
   range_table = """
     species,source,region
     Winter Wren,my atlas,Canada/Alberta
@@ -926,7 +929,8 @@ test "a renamed species occurs where its old name or its new one is listed" with
   })
 }
 
-test "and a split one where any of its species is, even if another has no range" with scenarios {
+test "a split species with rows occurs where any of its species is, even if another has no range"
+    with scenarios {
   sightings = "1999-07-19,Winter Wren,Canada/Alberta\n1999-08-02,Winter Wren,US/Maine"
   revision_rows = "{wren_split}\n2020-07-01,split,Pacific Wren,Coast Wren; Mountain Wren,yes"
   range_rows = """
@@ -977,7 +981,8 @@ test "a lump that kept a name and is split back doesn't unsettle an earlier spli
   })
 }
 
-test "nor its entry in the history" with scenarios {
+test "a lump that kept a name and is split back doesn't unsettle an earlier entry in the history"
+    with scenarios {
   revision_rows = """
     2000-01-01,split,A,A;B,yes
     2010-01-01,lump,A;B,A,
@@ -1010,7 +1015,7 @@ test "an earlier result or list is replaced, whatever bytes follow its first lin
   })
 }
 
-test "but an input still has to be UTF-8" with scenarios {
+test "an input that isn't UTF-8 is refused" with scenarios {
   name = each("revisions.csv", "ranges.csv", "seen.csv")
   with_tool(() => {
     had = read_file_bytes(name) else panic("it's there")
@@ -1030,7 +1035,7 @@ test "--list is told that it names a result, in an earlier run's folder too" wit
   })
 }
 
-test "the folder is said to hold other files only if it does, whatever --list names"
+test "the --out folder is said to hold other files only if it does, whatever --list names"
     with scenarios {
   list = each(
     "life.csv",

@@ -1,11 +1,7 @@
-import ./helpers { daughter, day, lump, place, rename, split }
+import ./helpers { daughter, day, east_west, frozen, lump, place, rename, split }
 
 fn outcome_of(revisions: [Revision], species: Str, location: Str) -> Outcome {
-  follow(revisions.map(revision => Frozen.of(revision)), species, place(location))
-}
-
-fn east_west() -> Revision {
-  split("2010-07-01", "Old", [daughter("West", ["w", "both"]), daughter("East", ["e", "both"])])
+  follow(frozen(revisions), species, place(location))
 }
 
 test "a split settles a sighting, or leaves it all the candidates" {
@@ -43,7 +39,7 @@ test "only the revisions that touched a sighting are its reasons" {
 
 fn candidates_on(date: Str, revisions: [Revision], species: Str) -> List<Species> {
   sighting = Sighting { species, date: day(date), named_on: day(date), location: place("w") }
-  migrate(revisions.map(revision => Frozen.of(revision)), [sighting])[0].outcome.candidates
+  migrate(frozen(revisions), [sighting])[0].outcome.candidates
 }
 
 test "a name that a split kept has its new sense from the next day" {

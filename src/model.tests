@@ -645,8 +645,8 @@ test "the checklists and the report match the model" (
   check_matches_model(drawn, homes, sightings)
 }
 
-// Drawn rows seldom do this by chance.
-test "so do those of a table whose lumps are split back" (
+// Drawn rows seldom split a lump back by chance.
+test "the checklists and the report match the model when lumps are split back" (
   first: Row,
   drawn: [Row; 4],
   homes: [Home; 9],
@@ -668,7 +668,7 @@ test "so do those of a table whose lumps are split back" (
   check_matches_model([opening] + lumps + undoing, homes, [seen])
 }
 
-test "so does the history of any period, which leaves all the rest as it was" (
+test "the history of any period matches the model, and leaves all the rest as it was" (
   drawn: [Row; 8],
   homes: [Home; 9],
   sightings: List<Seen>,
@@ -693,7 +693,11 @@ test "so does the history of any period, which leaves all the rest as it was" (
   expect report.looks_written(written.text)
 }
 
-test "so does the numbered list" (drawn: [Row; 8], homes: [Home; 9], sightings: List<Seen>) {
+test "the numbered list matches the model" (
+  drawn: [Row; 8],
+  homes: [Home; 9],
+  sightings: List<Seen>,
+) {
   world = World.of(drawn, homes, sightings)
   (_, _, list) = world.run()
   expect list == "{world.numbered_list_lines().join("\n")}\n"

@@ -1,18 +1,8 @@
-import ./helpers { day }
-import ./migration { Candidates, Outcome, Source }
+import ./helpers { became }
 
 // Each row has a sighting's date and its candidates. The first is on line 2.
 fn lines_of_lifers(rows: [(Str, List<Text>)]) -> List<(Text, Int)> {
-  sightings = List.filled_by(rows.size, at => {
-    date = day(rows[at].0)
-    candidates = Candidates.of(rows[at].1) else panic("there's a candidate")
-    source = Source { line: at + 2 }
-    Migrated {
-      sighting: Sighting { species: "Old", date, named_on: date, location: none, source },
-      outcome: Outcome { candidates, applied: [] },
-    }
-  })
-
+  sightings = List.filled_by(rows.size, at => became("Old", rows[at].1, rows[at].0, line: at + 2))
   lifers(sightings).map(lifer => (lifer.species, lifer.sighting.source.line))
 }
 

@@ -1,13 +1,25 @@
 import ./helpers { daughter, lump, place, rename, split }
 import ./ranges { read_rows }
-import ./splits { Verdict }
+import ./splits { Split, Verdict }
 
-// Returns the range that A is given in a split that comes before `later`.
+// Returns the split at this position, with its ranges.
+fn split_at(at: Size, revisions: [Revision], rows: Str) -> Split {
+  :split(found) = attach(copy revisions, read_rows(rows))[at].change else panic("that's a split")
+  found
+}
+
+// Returns a split of Old into A and B, which comes before `later`.
+fn split_of_old(rows: Str, later: [Revision]) -> Split {
+  split_at(0, [split("2000-01-01", "Old", [daughter("A"), daughter("B")])] + later, rows)
+}
+
 fn range_of_a(rows: Str, later: [Revision] = []) -> List<Text>? {
-  first = split("2000-01-01", "Old", [daughter("A"), daughter("B")])
-  attached = attach([first] + later, read_rows(rows))
-  :split(found) = attached[0].change else panic("that's a split")
-  found.daughters[0].range.map(range => range.map(area => area.region.join("/")))
+  range = try split_of_old(rows, later).daughters[0].range
+  range.map(area => area.region.join("/"))
+}
+
+fn verdict(location: Str, rows: Str, later: [Revision]) -> Verdict {
+  split_of_old(rows, later).decide(place(location))
 }
 
 test "a species has the regions of all its rows" {
@@ -28,7 +40,7 @@ test "a retired name has its own rows, and the ranges of what it became" {
   expect range_of_a("A,z\nC,x\nE,y", [again, renaming]) == ["x", "y", "z"]
 }
 
-test "with rows of its own, it takes what's known of them, however many revisions later" {
+test "a retired name with rows of its own adds what's known of its species, however much later" {
   later = [
     split("2010-01-01", "A", [daughter("C"), daughter("D")]),
     split("2020-01-01", "D", [daughter("E"), daughter("F")]),
@@ -37,7 +49,7 @@ test "with rows of its own, it takes what's known of them, however many revision
   expect range_of_a("C,x\nE,y", later) is none
 }
 
-test "it doesn't take a lump's range, or that of another bird with its new name" {
+test "a retired name doesn't take a lump's range, or that of another bird with its new name" {
   renaming = rename("2010-01-01", "A", "C")
   later: List<Revision> = each(
     [lump("2010-01-01", ["A", "E"], "D")],
@@ -63,14 +75,6 @@ test "a lump's range isn't handed back to its parents" {
   expect range_of_a("C,x", [lump("2010-01-01", ["A", "D"], "C")]) is none
 }
 
-// Returns what a split of Old into A and B, which comes before `later`, makes of a sighting.
-fn verdict(location: Str, rows: Str, later: [Revision]) -> Verdict {
-  first = split("2000-01-01", "Old", [daughter("A"), daughter("B")])
-  attached = attach([first] + later, read_rows(rows))
-  :split(found) = attached[0].change else panic("that's a split")
-  found.decide(place(location))
-}
-
 const rows_around_a = "A,West\nA,North\nB,East\n"
 const unsure_of_a: Verdict = :undecided(:only_as_lumped(["A"]))
 
@@ -83,7 +87,7 @@ test "a lump that keeps a name is no evidence where another of its parents occur
   expect verdict("East", rows, [a_takes_in_c()]) == :only("B")
 }
 
-test "nor is it evidence that the parent was absent there" {
+test "a lump that keeps a name is no evidence that its parent was absent where another occurs" {
   expect verdict("North", "{rows_around_a}C,North\nB,North", [a_takes_in_c()]) == unsure_of_a
 }
 
@@ -147,14 +151,14 @@ test "a lump that's split again gives its parents their own ranges" {
   expect verdict("East", "A,West\nB,East\nC,East", later) == :only("B")
 }
 
-test "so does one that kept a parent's name" {
+test "a lump that kept a parent's name and is split back gives its parents their own ranges" {
   later = [a_takes_in_c(), split("2020-01-01", "A", [daughter("A"), daughter("C")])]
   rows = "A,West\nB,East\nC,North"
   expect verdict("North", rows, later) == :undecided(:none_occurs)
   expect verdict("West", rows, later) == :only("A")
 }
 
-test "or that was renamed, whose rows then aren't that parent's" {
+test "the rows of a lump that's renamed and split back don't go to the parent whose name it kept" {
   later = [
     a_takes_in_c(),
     rename("2015-01-01", "A", "D"),
@@ -163,7 +167,7 @@ test "or that was renamed, whose rows then aren't that parent's" {
   expect verdict("East", "A,West\nB,East\nC,North\nD,East", later) == :only("B")
 }
 
-test "so does one that was renamed in between" {
+test "a lump that's renamed and then split back gives its parents their own ranges" {
   later = [
     lump("2010-01-01", ["A", "C"], "D"),
     rename("2015-01-01", "D", "E"),
@@ -172,7 +176,7 @@ test "so does one that was renamed in between" {
   expect verdict("West", "A,West\nB,East\nC,East", later) == :only("A")
 }
 
-test "a lump that's split into other species than went into it doesn't" {
+test "a lump that's split into other species than went into it doesn't get its old boundary" {
   (parents, daughters): (List<Text>, List<Text>) =
     each((["A", "C", "E"], ["A", "E"]), (["A", "C"], ["A", "C", "E"]))
   later = [
@@ -191,8 +195,7 @@ test "a restored name's range isn't given to a bird that had the name in between
     lump("2010-01-01", ["A", "E"], "F"),
     split("2020-01-01", "D", [daughter("A"), daughter("C")]),
   ]
-  attached = attach(revisions, read_rows("A,Asia\nB,West\nE,North\nF,North\nF,West"))
-  :split(found) = attached[1].change else panic("that's a split")
+  found = split_at(1, revisions, "A,Asia\nB,West\nE,North\nF,North\nF,West")
   expect found.decide(place("West")) == :undecided(:several_occur(["A", "B"]))
 }
 
@@ -247,8 +250,7 @@ test "a lump that's split back changes no earlier verdict, whatever it was calle
   )
   later: List<Revision> = each([], [split("2020-01-01", "A", [daughter("A"), daughter("G")])])
   with_lump = earlier + lumped_and_split_back(first_name, meanwhile) + later
-  :split(found) = attach(with_lump, read_rows(rows))[0].change else panic("that's a split")
-  :split(plain) = attach(earlier + later, read_rows(rows))[0].change else panic("that's a split")
+  (found, plain) = (split_at(0, with_lump, rows), split_at(0, earlier + later, rows))
   for site in Site.all {
     expect found.decide(place(site.name)) == plain.decide(place(site.name))
   }

@@ -35,7 +35,7 @@ fn History.redraws(self, parent: Name, next: [Population]) -> Bool {
   })
 }
 
-// Skips a step that's impossible, and the two kinds that the tables can't reveal (see NOTES.md):
+// Skips a step that's impossible, and the two kinds that the tables can't reveal (see README.md):
 // joining a species that no revision has mentioned, and splitting a lump under its old names but
 // along a new line.
 fn History.take_step(edit self, step: Step) {

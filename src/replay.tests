@@ -1,23 +1,14 @@
-import ./checklists
-import ./helpers { daughter, lump, rename, split }
-import ./names
+import ./helpers { daughter, east_west, lump, migrate_file, rename, split }
 
 fn entries_for(table: [Revision], rows: [Str]) -> List<Entry> {
-  var spellings = names.Spellings.new()
-  text = "date,species,location,named_on\n{rows.join("\n")}"
-  recorded = checklists.read(text, Set(), edit spellings)
-  frozen = table.map(revision => Frozen.of(revision))
-  entries(frozen, migration.migrate(frozen, recorded.sightings))
+  migrated = migrate_file("date,species,location,named_on\n{rows.join("\n")}", table)
+  entries(migrated.table, migrated.sightings)
 }
 
 fn outline(history: [Entry]) -> List<Text> {
   history.map(entry => {
     "{entry.date} {entry.cause}: {entry.effect.added.join(" ")} = {entry.count}"
   })
-}
-
-fn east_west() -> Revision {
-  split("2010-07-01", "Old", [daughter("West", ["w"]), daughter("East", ["e"])])
 }
 
 test "a day's sightings join in order of line, before its revisions" {

@@ -1,19 +1,13 @@
-import ./checklists
-import ./helpers { daughter, day, lump, split }
+import ./helpers { day, east_west, lump, migrate_file }
 import ./history { Period }
 
 fn report_on(rows: Str) -> Text { written_for(rows, none).text }
 
 fn written_for(rows: Str, period: Period?) -> Report {
-  var spellings = names.Spellings.new()
-  revisions = [
-    split("2010-07-01", "Old", [daughter("West", ["w"]), daughter("East", ["e"])]),
-    lump("2020-07-01", ["A", "B"], "A"),
-  ]
-  recorded = checklists.read("date,species,location\n{rows}", Set(), edit spellings)
-  table = revisions.map(each => Frozen.of(each))
-  migrated = migration.migrate(table, recorded.sightings)
-  write(migrated, Map(), period.map(chosen => History.of(replay.entries(table, migrated), chosen)))
+  revisions = [east_west(), lump("2020-07-01", ["A", "B"], "A")]
+  migrated = migrate_file("date,species,location\n{rows}", revisions)
+  whole = replay.entries(migrated.table, migrated.sightings)
+  write(migrated.sightings, Map(), period.map(chosen => History.of(whole, chosen)))
 }
 
 test "the report lists what was gained, lost and left uncertain" {
@@ -56,7 +50,7 @@ test "the report lists what was gained, lost and left uncertain" {
     """
 }
 
-test "it says whether settling a sighting could add a species" {
+test "the report says whether settling a sighting could add a species" {
   expect report_on("2001-01-01,Old,x").contains("East or West (none on your list yet)")
   expect report_on("2001-01-01,Old,x\n2001-01-01,Old,w\n2001-01-01,Old,e")
     .contains("East or West (all on your list already)")
@@ -68,7 +62,7 @@ test "a name that isn't one species is left uncertain" {
   expect text.contains("  gull sp. (not one species)\n    line 2: gull sp., 2001-01-01, w\n")
 }
 
-test "nor does it count when it's written with brackets or without spaces" {
+test "a name that isn't one species doesn't count, even with brackets or without spaces" {
   name =
     each("hawk (Buteo sp.)", "gull sp.?", "Empidonax spp", "Mallard×Gadwall", "Warbler (hybrid)")
   expect report_on("2001-01-01,{name},w").starts_with("Life list: 0 species as recorded, 0 now")
