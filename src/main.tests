@@ -18,98 +18,10 @@ fn with_tool(scene: fn()) {
   scenarios.run(main, autostart: false, files: files, scene)
 }
 
-test "the updated checklists and the report are written" with scenarios {
-  with_tool(() => {
-    summary = """
-      Life list: 1 species as recorded, 1 now (1 gained, 1 lost).
-      1 sighting: 0 unchanged, 1 changed, 0 ambiguous.
-
-      """
-    expect run_command(command)
-      == CommandResult { stdout: "{summary}Wrote checklists.csv and report.txt in out\n" }
-    expect read_file("out/report.txt") is some(text) and text.starts_with(summary)
-    expect read_file("out/checklists.csv") == """
-      date,species,location,original_species,migration,candidates,reason
-      2001-05-01,West,US/Oregon,wren,changed,,2010-07-01: Wren was split into West and East; only West occurs here.
-
-      """
-    expect read_file("seen.csv") == seen
-  })
-}
-
-test "a later lump's range doesn't settle an earlier split" with scenarios {
-  with_tool(() => {
-    write_file(
-      "revisions.csv",
-      """
-        date,change,from,to,by_location
-        2000-07-01,split,Old,A;B,yes
-        2010-07-01,lump,A;C,A,
-        """,
-    )
-    write_file("ranges.csv", "species,region\nA,West\nA,North\nB,East\nC,North\n")
-    write_file(
-      "seen.csv",
-      """
-        date,species,location
-        1990-05-01,Old,North
-        1990-05-01,Old,West
-        1990-05-01,Old,East
-        """,
-    )
-    split = "2000-07-01: Old was split into A and B;"
-    lump = "2010-07-01: A and C were lumped as A."
-    expect run_command(command).exit_code == 0
-    expect read_file("out/checklists.csv") == """
-      date,species,location,original_species,migration,candidates,reason
-      1990-05-01,A / B,North,Old,ambiguous,A; B,{split} A may be listed here only because of a later lump. {lump}
-      1990-05-01,A,West,Old,changed,,{split} only A occurs here. {lump}
-      1990-05-01,B,East,Old,changed,,{split} only B occurs here.
-
-      """
-  })
-}
-
-test "another bird that's given a lumped name doesn't settle an earlier split" with scenarios {
-  with_tool(() => {
-    write_file(
-      "revisions.csv",
-      """
-        date,change,from,to,by_location
-        2000-07-01,split,Old,A;B,yes
-        2010-07-01,lump,A;C,D,
-        2020-07-01,split,Other,A;E,yes
-        """,
-    )
-
-    // C doesn't account for D in West, so the first A lived there, beside B.
-    write_file("ranges.csv", "species,region\nA,Asia\nB,West\nC,North\nD,West\nD,North\n")
-    write_file("seen.csv", "date,species,location\n1990-05-01,Old,West\n")
-    expect run_command(command).exit_code == 0
-    expect read_file("out/checklists.csv") == """
-      date,species,location,original_species,migration,candidates,reason
-      1990-05-01,B / D,West,Old,ambiguous,B; D,2000-07-01: Old was split into A and B; A and B occur here. 2010-07-01: A and C were lumped as D.
-
-      """
-  })
-}
-
-test "a name or a place matches when its apostrophe curls the other way" with scenarios {
-  with_tool(() => {
-    write_file(
-      "revisions.csv",
-      "date,change,from,to,by_location\n2010-07-01,split,'Elepaio,Oahu Elepaio;Kauai Elepaio,yes",
-    )
-    write_file("ranges.csv", "species,region\nOahu Elepaio,O'ahu\nKauai Elepaio,Kaua'i")
-    write_file("seen.csv", "date,species,location\n2001-05-01,‘Elepaio,O‘ahu")
-    expect run_command(command).exit_code == 0
-    expect read_file("out/checklists.csv") is some(text)
-      and text.lines()[1].starts_with("2001-05-01,Oahu Elepaio,O‘ahu,‘Elepaio,changed,")
-  })
-}
+const wren_split = "2010-07-01,split,Winter Wren,Winter Wren; Pacific Wren,yes"
 
 const wren_revisions = """
-  2010-07-01,split,Winter Wren,Winter Wren; Pacific Wren,yes
+  {wren_split}
   2018-07-01,rename,Gray Jay,Canada Jay,
   """
 
@@ -146,6 +58,93 @@ fn printed_for(
   above = ran.stdout.strip_suffix("\nWrote checklists.csv and report.txt in out\n")
     else panic("the last line says what was written")
   above.split('\n').map(line => copy line)
+}
+
+const example_sightings: Str = embed "../example/sightings.csv"
+const example_revisions: Str = embed "../example/revisions.csv"
+const example_ranges: Str = embed "../example/ranges.csv"
+
+// Runs the tool on this sightings file, with the tables that are in example/.
+fn run_example(sightings: Str, options: Str = "--list life.csv") -> CommandResult {
+  write_file("seen.csv", sightings)
+  write_file("revisions.csv", example_revisions)
+  write_file("ranges.csv", example_ranges)
+  run_command("{command} {options}")
+}
+
+const list_header = "number,species,date,location,original_species\n"
+const west_list = "{list_header}1,West,2001-05-01,US/Oregon,wren\n"
+
+test "the updated checklists and the report are written" with scenarios {
+  with_tool(() => {
+    summary = """
+      Life list: 1 species as recorded, 1 now (1 gained, 1 lost).
+      1 sighting: 0 unchanged, 1 changed, 0 ambiguous.
+
+      """
+    expect run_command(command)
+      == CommandResult { stdout: "{summary}Wrote checklists.csv and report.txt in out\n" }
+    expect read_file("out/report.txt") is some(text) and text.starts_with(summary)
+    expect read_file("out/checklists.csv") == """
+      date,species,location,original_species,migration,candidates,reason
+      2001-05-01,West,US/Oregon,wren,changed,,2010-07-01: Wren was split into West and East; only West occurs here.
+
+      """
+    expect read_file("seen.csv") == seen
+  })
+}
+
+test "a later lump's range doesn't settle an earlier split" with scenarios {
+  sightings = """
+    1990-05-01,Old,North
+    1990-05-01,Old,West
+    1990-05-01,Old,East
+    """
+  revision_rows = """
+    2000-07-01,split,Old,A;B,yes
+    2010-07-01,lump,A;C,A,
+    """
+  split = "2000-07-01: Old was split into A and B;"
+  lump = "2010-07-01: A and C were lumped as A."
+  with_tool(() => {
+    _ = printed_for(sightings, revision_rows, "A,West\nA,North\nB,East\nC,North\n")
+    expect read_file("out/checklists.csv") == """
+      date,species,location,original_species,migration,candidates,reason
+      1990-05-01,A / B,North,Old,ambiguous,A; B,{split} A may be listed here only because of a later lump. {lump}
+      1990-05-01,A,West,Old,changed,,{split} only A occurs here. {lump}
+      1990-05-01,B,East,Old,changed,,{split} only B occurs here.
+
+      """
+  })
+}
+
+test "another bird that's given a lumped name doesn't settle an earlier split" with scenarios {
+  revision_rows = """
+    2000-07-01,split,Old,A;B,yes
+    2010-07-01,lump,A;C,D,
+    2020-07-01,split,Other,A;E,yes
+    """
+
+  // C doesn't account for D in West, so the first A lived there, beside B.
+  range_rows = "A,Asia\nB,West\nC,North\nD,West\nD,North\n"
+  with_tool(() => {
+    _ = printed_for("1990-05-01,Old,West\n", revision_rows, range_rows)
+    expect read_file("out/checklists.csv") == """
+      date,species,location,original_species,migration,candidates,reason
+      1990-05-01,B / D,West,Old,ambiguous,B; D,2000-07-01: Old was split into A and B; A and B occur here. 2010-07-01: A and C were lumped as D.
+
+      """
+  })
+}
+
+test "a name or a place matches when its apostrophe curls the other way" with scenarios {
+  revision_rows = "2010-07-01,split,'Elepaio,Oahu Elepaio;Kauai Elepaio,yes"
+  range_rows = "Oahu Elepaio,O'ahu\nKauai Elepaio,Kaua'i"
+  with_tool(() => {
+    _ = printed_for("2001-05-01,‘Elepaio,O‘ahu", revision_rows, range_rows)
+    expect read_file("out/checklists.csv") is some(text)
+      and text.lines()[1].starts_with("2001-05-01,Oahu Elepaio,O‘ahu,‘Elepaio,changed,")
+  })
 }
 
 test "a guess doesn't count" with scenarios {
@@ -598,21 +597,6 @@ test "two runs at once act as if one ran after the other" with scenarios {
   with_tool(() => check_concurrent(command, other, busy: ["busy"]))
 }
 
-const list_header = "number,species,date,location,original_species\n"
-const west_list = "{list_header}1,West,2001-05-01,US/Oregon,wren\n"
-
-// Runs the tool on this sightings file, with the tables that are in example/.
-fn run_example(sightings: Str, options: Str = "--list life.csv") -> CommandResult {
-  write_file("seen.csv", sightings)
-  write_file("revisions.csv", example_revisions)
-  write_file("ranges.csv", example_ranges)
-  run_command("{command} {options}")
-}
-
-const example_sightings: Str = embed "../example/sightings.csv"
-const example_revisions: Str = embed "../example/revisions.csv"
-const example_ranges: Str = embed "../example/ranges.csv"
-
 test "the numbered list is saved, and next year's replaces it" with scenarios {
   list = """
     number,species,date,location,original_species
@@ -901,8 +885,6 @@ test "ditto marks don't hide a range or a revision" with scenarios {
       == CommandResult { exit_code: 1, stderr: "lifelist: {name}: line 3: {ditto}\n" }
   })
 }
-
-const wren_split = "2010-07-01,split,Winter Wren,Winter Wren; Pacific Wren,yes"
 
 test "a renamed species occurs where its old name or its new one is listed" with scenarios {
   sightings = """
