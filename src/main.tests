@@ -5,10 +5,10 @@ import server/scenarios {
 }
 
 const tables = "--revisions revisions.csv --ranges ranges.csv"
-const command = "{tables} --sightings seen.csv --out out"
+pub const command = "{tables} --sightings seen.csv --out out"
 const seen = "date,species,location\n2001-05-01,wren,US/Oregon\n"
 
-fn with_tool(scene: fn()) {
+pub fn with_tool(scene: fn()) {
   files: [(Str, [u8])] = [
     ("revisions.csv", "date,change,from,to,by_location\n2010-07-01,split,Wren,West;East,yes\n"),
     ("ranges.csv", "species,region\nWest,US/Oregon\nEast,US/Maine\n"),
@@ -18,9 +18,9 @@ fn with_tool(scene: fn()) {
   scenarios.run(main, autostart: false, files: files, scene)
 }
 
-const wren_split = "2010-07-01,split,Winter Wren,Winter Wren; Pacific Wren,yes"
+pub const wren_split = "2010-07-01,split,Winter Wren,Winter Wren; Pacific Wren,yes"
 
-const wren_revisions = """
+pub const wren_revisions = """
   {wren_split}
   2018-07-01,rename,Gray Jay,Canada Jay,
   """
@@ -33,7 +33,7 @@ const wren_ranges = """
   """
 
 // Writes the three files that `command` reads, with these rows below their headers.
-fn write_inputs(
+pub fn write_inputs(
   sightings: Str,
   revision_rows: Str,
   range_rows: Str,
@@ -45,7 +45,7 @@ fn write_inputs(
 }
 
 // Runs the tool on these rows, and returns the lines that it prints above "Wrote".
-fn printed_for(
+pub fn printed_for(
   sightings: Str,
   revision_rows: Str = wren_revisions,
   range_rows: Str = wren_ranges,
@@ -91,209 +91,6 @@ test "the updated checklists and the report are written" with scenarios {
 
       """
     expect read_file("seen.csv") == seen
-  })
-}
-
-test "a later lump's range doesn't settle an earlier split" with scenarios {
-  sightings = """
-    1990-05-01,Old,North
-    1990-05-01,Old,West
-    1990-05-01,Old,East
-    """
-  revision_rows = """
-    2000-07-01,split,Old,A;B,yes
-    2010-07-01,lump,A;C,A,
-    """
-  split = "2000-07-01: Old was split into A and B;"
-  lump = "2010-07-01: A and C were lumped as A."
-  with_tool(() => {
-    _ = printed_for(sightings, revision_rows, "A,West\nA,North\nB,East\nC,North\n")
-    expect read_file("out/checklists.csv") == """
-      date,species,location,original_species,migration,candidates,reason
-      1990-05-01,A / B,North,Old,ambiguous,A; B,{split} A may be listed here only because of a later lump. {lump}
-      1990-05-01,A,West,Old,changed,,{split} only A occurs here. {lump}
-      1990-05-01,B,East,Old,changed,,{split} only B occurs here.
-
-      """
-  })
-}
-
-test "another bird that's given a lumped name doesn't settle an earlier split" with scenarios {
-  revision_rows = """
-    2000-07-01,split,Old,A;B,yes
-    2010-07-01,lump,A;C,D,
-    2020-07-01,split,Other,A;E,yes
-    """
-
-  // C doesn't account for D in West, so the first A lived there, beside B.
-  range_rows = "A,Asia\nB,West\nC,North\nD,West\nD,North\n"
-  with_tool(() => {
-    _ = printed_for("1990-05-01,Old,West\n", revision_rows, range_rows)
-    expect read_file("out/checklists.csv") == """
-      date,species,location,original_species,migration,candidates,reason
-      1990-05-01,B / D,West,Old,ambiguous,B; D,2000-07-01: Old was split into A and B; A and B occur here. 2010-07-01: A and C were lumped as D.
-
-      """
-  })
-}
-
-test "a name or a place matches when its apostrophe curls the other way" with scenarios {
-  revision_rows = "2010-07-01,split,'Elepaio,Oahu Elepaio;Kauai Elepaio,yes"
-  range_rows = "Oahu Elepaio,O'ahu\nKauai Elepaio,Kaua'i"
-  with_tool(() => {
-    _ = printed_for("2001-05-01,‘Elepaio,O‘ahu", revision_rows, range_rows)
-    expect read_file("out/checklists.csv") is some(text)
-      and text.lines()[1].starts_with("2001-05-01,Oahu Elepaio,O‘ahu,‘Elepaio,changed,")
-  })
-}
-
-test "a guess doesn't count" with scenarios {
-  sightings = """
-    2015-05-09,Merlin?,US/Maine
-    2015-05-09,? Merlin,US/Maine
-    2015-05-09,Greater or Lesser Scaup,US/Maine
-    2015-05-09,Scaup (OR Teal),US/Maine
-    2015-05-09,Orchard Oriole,US/Maine
-    2016-04-02,California Condor,US/California
-    """
-  with_tool(() => {
-    expect printed_for(sightings) == [
-      "Life list: 2 species as recorded, 2 now (0 gained, 0 lost).",
-      "6 sightings: 2 unchanged, 0 changed, 4 ambiguous.",
-    ]
-  })
-}
-
-test "a subspecies counts as its species" with scenarios {
-  sightings = """
-    2015-01-03,Dark-eyed (Slate-colored) Junco,US/Maine
-    2015-02-07,Dark-eyed Junco,US/Maine
-    2015-03-14,Dark-eyed Junco (Oregon),US/Oregon
-    2015-03-15,dark-eyed(Oregon (shufeldti))junco (male),US/Oregon
-    """
-  with_tool(() => {
-    expect printed_for(sightings) == [
-      "Life list: 1 species as recorded, 1 now (0 gained, 0 lost).",
-      "4 sightings: 4 unchanged, 0 changed, 0 ambiguous.",
-    ]
-    expect read_file("out/report.txt") is some(text)
-      and text.ends_with("Life list (1)\n  Dark-eyed Junco  2015-01-03  US/Maine\n")
-  })
-}
-
-test "a subspecies goes through its species' revisions, where only location decides"
-    with scenarios {
-  sightings = """
-    1999-01-09,Winter Wren (Pacific),US/Oregon
-    2003-02-22,Winter Wren (Pacific),US/Maine
-    2008-07-19,Winter Wren (Pacific),Canada/Alberta
-    2008-07-19,Gray Jay (Rocky Mts.),Canada/Alberta
-    2020-06-01,Gray Jay (Pacific),US/Oregon
-    """
-  split = "2010-07-01: Winter Wren was split into Winter Wren and Pacific Wren;"
-  rename = "2018-07-01: Gray Jay was renamed Canada Jay."
-  with_tool(() => {
-    expect printed_for(sightings) == [
-      "Life list: 2 species as recorded, 3 now (2 gained, 1 lost).",
-      "5 sightings: 1 unchanged, 3 changed, 1 ambiguous.",
-    ]
-    expect read_file("out/checklists.csv") == """
-      date,species,location,original_species,migration,candidates,reason
-      1999-01-09,Pacific Wren,US/Oregon,Winter Wren (Pacific),changed,,{split} only Pacific Wren occurs here.
-      2003-02-22,Winter Wren (Pacific),US/Maine,Winter Wren (Pacific),unchanged,,{split} only Winter Wren occurs here.
-      2008-07-19,Pacific Wren / Winter Wren,Canada/Alberta,Winter Wren (Pacific),ambiguous,Pacific Wren; Winter Wren,{split} Winter Wren and Pacific Wren occur here.
-      2008-07-19,Canada Jay,Canada/Alberta,Gray Jay (Rocky Mts.),changed,,{rename}
-      2020-06-01,Canada Jay,US/Oregon,Gray Jay (Pacific),changed,,{rename}
-
-      """
-
-    // Only the uncertain sighting's own line has the brackets.
-    expect read_file("out/report.txt") is some(text)
-      and text.lines().filter(line => line.contains("(Pacific)") or line.contains("(Rocky"))
-        == ["    line 4: Winter Wren (Pacific), 2008-07-19, Canada/Alberta"]
-  })
-}
-
-test "a name is taken whole if a revision has the whole of it" with scenarios {
-  sightings = """
-    2015-05-09,yellow-rumped warbler (myrtle),US/Maine
-    2015-06-01,Yellow-rumped Warbler (Audubon's),US/Oregon
-    2015-06-02,Yellow-rumped Warbler,US/Oregon
-    """
-  rename = "2024-07-01,rename,Yellow-rumped Warbler (Myrtle),Myrtle Warbler,"
-  with_tool(() => {
-    expect printed_for(sightings, rename, range_rows: "") == [
-      "Life list: 2 species as recorded, 2 now (1 gained, 1 lost).",
-      "3 sightings: 2 unchanged, 1 changed, 0 ambiguous.",
-    ]
-  })
-}
-
-test "a name is taken whole if it's doubtful, its brackets don't pair up or nothing would be left"
-    with scenarios {
-  sightings = """
-    2015-05-09,Merlin,US/Maine
-    2015-05-09,Merlin (Taiga,US/Maine
-    2015-05-09,(Taiga),US/Maine
-    2015-05-09,Brewster's Warbler (hybrid),US/Maine
-    2015-06-01,Red-tailed Hawk (calurus/alascensis),US/Oregon
-    1999-01-09,Winter Wren (Pacific?),US/Oregon
-    """
-  with_tool(() => {
-    expect printed_for(sightings) == [
-      "Life list: 3 species as recorded, 3 now (0 gained, 0 lost).",
-      "6 sightings: 3 unchanged, 0 changed, 3 ambiguous.",
-    ]
-  })
-}
-
-test "a misspelled range row is reported once, and changes no sighting" with scenarios {
-  range_rows = """
-    Winter Wren,US/Maine
-    Winter Wren,Canada/Alberta
-    Pacific Wren,US/Oregon
-    Pacifc Wren,Canada/Alberta
-    pacifc  wren,Canada/Yukon
-    """
-  with_tool(() => {
-    expect printed_for("2008-07-19,Winter Wren,Canada/Alberta", wren_revisions, range_rows) == [
-      "Life list: 1 species as recorded, 1 now (0 gained, 0 lost).",
-      "1 sighting: 1 unchanged, 0 changed, 0 ambiguous.",
-      "Range names in no revision: 1 (see report.txt).",
-    ]
-    expect read_file("out/report.txt") is some(text)
-      and text.ends_with("Alberta\n\nRange names in no revision (1)\n  line 5: Pacifc Wren\n")
-  })
-}
-
-test "a range name is taken whole, and is reported even if it was seen" with scenarios {
-  sightings = "1999-01-09,Winter Wren,US/Oregon\n2015-05-09,Merlin,US/Maine"
-  range_rows = """
-    winter wren,US/Maine
-    Pacific Wren (pacificus),US/Oregon
-    Gray Jay,Canada
-    Canada Jay,Canada
-    Merlin,US
-    """
-  with_tool(() => {
-    expect printed_for(sightings, wren_revisions, range_rows) == [
-      "Life list: 2 species as recorded, 1 now (0 gained, 1 lost).",
-      "2 sightings: 1 unchanged, 0 changed, 1 ambiguous.",
-      "Range names in no revision: 2 (see report.txt).",
-    ]
-    expect read_file("out/report.txt") is some(text)
-      and text.ends_with("(2)\n  line 3: Pacific Wren (pacificus)\n  line 6: Merlin\n")
-  })
-}
-
-test "unused range names are counted in plain digits, and can't forge a line" with scenarios {
-  range_rows = List.filled_by(999, at => "Bird {at},US\n").join("") + "\n\" Jay\nFake \",US"
-  with_tool(() => {
-    expect printed_for("", wren_revisions, range_rows).last()
-      == "Range names in no revision: 1000 (see report.txt)."
-    expect read_file("out/report.txt") is some(text)
-      and text.contains("\nRange names in no revision (1000)\n  line 2: Bird 0\n")
-      and text.ends_with("  line 1000: Bird 998\n  line 1002: Jay\u{fffd}Fake\n")
   })
 }
 
@@ -886,83 +683,6 @@ test "ditto marks don't hide a range or a revision" with scenarios {
   })
 }
 
-test "a renamed species occurs where its old name or its new one is listed" with scenarios {
-  sightings = """
-    1999-07-19,Winter Wren,Canada/Alberta,"heard only,
-    at dusk,"
-    1999-08-02,Winter Wren,US/Oregon,"\"\""
-    1999-09-11,Winter Wren,Canada/Yukon,", then seen"
-    """
-  revision_rows = "{wren_split}\n2020-07-01,rename,Pacific Wren,Western Wren,"
-  range_rows = """
-    Winter Wren,Canada/Alberta
-    Pacific Wren,US/Oregon
-    Western Wren,Canada/Alberta
-    Western Wren,Canada/Yukon
-    """
-  header = "date,species,location,notes"
-  with_tool(() => {
-    expect printed_for(sightings, revision_rows, range_rows, header: header) == [
-      "Life list: 1 species as recorded, 1 now (1 gained, 1 lost).",
-      "3 sightings: 0 unchanged, 2 changed, 1 ambiguous.",
-    ]
-    expect read_file("out/checklists.csv") is some(text)
-      and text.contains("; Winter Wren and Pacific Wren occur here.")
-  })
-}
-
-test "a split species with rows occurs where any of its species is, even if another has no range"
-    with scenarios {
-  sightings = "1999-07-19,Winter Wren,Canada/Alberta\n1999-08-02,Winter Wren,US/Maine"
-  revision_rows = "{wren_split}\n2020-07-01,split,Pacific Wren,Coast Wren; Mountain Wren,yes"
-  range_rows = """
-    Winter Wren,Canada/Alberta
-    Winter Wren,US/Maine
-    Pacific Wren,US/Oregon
-    Mountain Wren,Canada/Alberta
-    """
-  with_tool(() => {
-    expect printed_for(sightings, revision_rows, range_rows) == [
-      "Life list: 1 species as recorded, 1 now (0 gained, 0 lost).",
-      "2 sightings: 1 unchanged, 0 changed, 1 ambiguous.",
-    ]
-  })
-}
-
-test "invisible marks don't make another species or place" with scenarios {
-  sightings = """
-    2020-01-04,Merlin,US/Oregon
-    2020-01-05,Merlin\u{200e},US/Oregon
-    2020-01-06,Mer\u{ad}lin\u{200b} (male),US/Oregon
-    1999-01-09,\u{feff}Canada Goose,US/Oregon
-    1999-07-19,Winter Wren,Canada/Alberta
-    """
-  revision_rows = "2004-07-01,split,Canada Goose,Canada Goose; Cackling Goose,no\n{wren_split}"
-  range_rows = "Winter Wren,Canada/Alberta\nPacific Wren,Canada/Alberta\u{200e}"
-  with_tool(() => {
-    expect printed_for(sightings, revision_rows, range_rows) == [
-      "Life list: 3 species as recorded, 1 now (0 gained, 2 lost).",
-      "5 sightings: 3 unchanged, 0 changed, 2 ambiguous.",
-    ]
-    expect read_file("out/checklists.csv") is some(text)
-      and text.lines()[2] == "2020-01-05,Merlin\u{200e},US/Oregon,Merlin\u{200e},unchanged,,"
-  })
-}
-
-test "a lump that kept a name and is split back doesn't unsettle an earlier split" with scenarios {
-  revision_rows = """
-    2000-01-01,split,Old,A;B,yes
-    2010-01-01,lump,A;C,A,
-    2020-01-01,split,A,A;C,yes
-    """
-  with_tool(() => {
-    expect printed_for("1990-05-01,Old,East", revision_rows, "A,West\nB,East\nC,East") == [
-      "Life list: 1 species as recorded, 1 now (1 gained, 1 lost).",
-      "1 sighting: 0 unchanged, 1 changed, 0 ambiguous.",
-    ]
-  })
-}
-
 test "a lump that kept a name and is split back doesn't unsettle an earlier entry in the history"
     with scenarios {
   revision_rows = """
@@ -1039,74 +759,6 @@ test "the --out folder is said to hold other files only if it does, whatever --l
     expect ran.exit_code == if list.ends_with("life.csv") and not has_photo { 0 } else { 2 }
     expect ((read_file("out/checklists.csv"), read_file("out/report.txt")) == had)
       == (ran.exit_code == 2)
-  })
-}
-
-test "a rename into a name that's in use is a lump, and hands back no range" with scenarios {
-  sightings = "1995-05-01,Old,West\n1995-05-01,Old,North"
-  revision_rows = """
-    1990-07-01,rename,E,D,
-    2000-07-01,split,Old,A;B,yes
-    2010-07-01,rename,A,D,
-    """
-  with_tool(() => {
-    expect printed_for(sightings, revision_rows, "A,North\nB,West\nD,West") == [
-      "Life list: 1 species as recorded, 2 now (2 gained, 1 lost).",
-      "2 sightings: 0 unchanged, 2 changed, 0 ambiguous.",
-    ]
-  })
-}
-
-test "the rows of a name that a split kept are only the smaller species'" with scenarios {
-  revision_rows = """
-    2000-07-01,split,Old,A;B,yes
-    2010-07-01,split,A,A;C,yes
-    """
-  with_tool(() => {
-    expect printed_for("1995-05-01,Old,East", revision_rows, "A,West\nB,East") == [
-      "Life list: 1 species as recorded, 0 now (0 gained, 1 lost).",
-      "1 sighting: 0 unchanged, 0 changed, 1 ambiguous.",
-    ]
-  })
-}
-
-test "a lump has its old boundary after it went into another, and both were split back"
-    with scenarios {
-  sightings = "1995-05-01,Old,East\n1996-05-01,Old,West"
-  revision_rows = """
-    2000-07-01,split,Old,A;B,yes
-    2005-07-01,lump,A;C,D,
-    2010-07-01,lump,D;E,F,
-    2015-07-01,split,F,D;E,yes
-    2020-07-01,split,D,A;C,yes
-    """
-  with_tool(() => {
-    write_inputs(sightings, revision_rows, "A,West\nB,East\nC,East\nE,North")
-    expect run_command("{command} --list life.csv") == CommandResult {
-      stdout: """
-        Life list: 1 species as recorded, 2 now (2 gained, 1 lost).
-        2 sightings: 0 unchanged, 2 changed, 0 ambiguous.
-        Wrote checklists.csv and report.txt in out
-        Wrote 2 species in life.csv (latest: A, 1996-05-01)
-
-        """,
-    }
-  })
-}
-
-test "a split stays undecided where only a lump that kept a species' new name is listed"
-    with scenarios {
-  sightings = "1995-05-01,Old,North\n1995-05-01,Old,East\n1995-05-01,Old,West"
-  revision_rows = """
-    2000-07-01,split,Old,A;B,yes
-    2010-07-01,rename,A,D,
-    2015-07-01,lump,D;E,D,
-    """
-  with_tool(() => {
-    expect printed_for(sightings, revision_rows, "A,West\nB,North\nB,East\nD,North") == [
-      "Life list: 1 species as recorded, 2 now (2 gained, 1 lost).",
-      "3 sightings: 0 unchanged, 2 changed, 1 ambiguous.",
-    ]
   })
 }
 
