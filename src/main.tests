@@ -4,9 +4,9 @@ import server/scenarios {
   write_file,
 }
 
-const tables = "--revisions revisions.csv --ranges ranges.csv"
+pub const tables = "--revisions revisions.csv --ranges ranges.csv"
 pub const command = "{tables} --sightings seen.csv --out out"
-const seen = "date,species,location\n2001-05-01,wren,US/Oregon\n"
+pub const seen = "date,species,location\n2001-05-01,wren,US/Oregon\n"
 
 pub fn with_tool(scene: fn()) {
   files: [(Str, [u8])] = [
@@ -65,7 +65,7 @@ const example_revisions: Str = embed "../example/revisions.csv"
 const example_ranges: Str = embed "../example/ranges.csv"
 
 // Runs the tool on this sightings file, with the tables that are in example/.
-fn run_example(sightings: Str, options: Str = "--list life.csv") -> CommandResult {
+pub fn run_example(sightings: Str, options: Str = "--list life.csv") -> CommandResult {
   write_file("seen.csv", sightings)
   write_file("revisions.csv", example_revisions)
   write_file("ranges.csv", example_ranges)
@@ -73,7 +73,7 @@ fn run_example(sightings: Str, options: Str = "--list life.csv") -> CommandResul
 }
 
 const list_header = "number,species,date,location,original_species\n"
-const west_list = "{list_header}1,West,2001-05-01,US/Oregon,wren\n"
+pub const west_list = "{list_header}1,West,2001-05-01,US/Oregon,wren\n"
 
 test "the updated checklists and the report are written" with scenarios {
   with_tool(() => {
@@ -91,208 +91,6 @@ test "the updated checklists and the report are written" with scenarios {
 
       """
     expect read_file("seen.csv") == seen
-  })
-}
-
-test "the history says what each revision did to the life list" with scenarios {
-  sightings = """
-    2001-01-09,Common Redpoll,US/Maine
-    2001-01-09,Hoary Redpoll,US/Maine
-    2006-05-02,Barn Owl,UK/Norfolk
-    2007-05-02,Barn Owl,US/Oregon
-    2009-08-02,Cory's Shearwater (borealis),US/Maine
-    2009-08-02,Black-crowned Night-Heron,US/Maine
-    2025-03-02,Snowy Owl,US/Maine
-    2026-01-01,Merlin,US/Maine
-    """
-  revision_rows = """
-    2024-07-18,lump,Hoary Redpoll; Common Redpoll; Lesser Redpoll,Redpoll,
-    2024-07-18,split,Barn Owl,Western Barn Owl; American Barn Owl,yes
-    2024-07-18,split,Cory's Shearwater,Cory's Shearwater; Scopoli's Shearwater,no
-    2024-07-18,split,House Wren,Northern House Wren; Southern House Wren,no
-    2024-07-18,rename,Black-crowned Night-Heron,Black-crowned Night Heron,
-    """
-  range_rows = """
-    American Barn Owl,US
-    Western Barn Owl,UK
-    """
-  period = "--since 2024-01-01 --until 2025-12-31"
-  with_tool(() => {
-    expect printed_for(sightings, revision_rows, range_rows, period: period) == [
-      "Life list: 7 species as recorded, 6 now (4 gained, 5 lost).",
-      "8 sightings: 2 unchanged, 5 changed, 1 ambiguous.",
-      "History since 2024-01-01 until 2025-12-31: 5 species before, 5 after (sightings +1, splits +0, lumps -1, renames +0).",
-      "  2024-07-18 lump into Redpoll: +Redpoll; -Common Redpoll; -Hoary Redpoll = 4",
-      "  2024-07-18 split of Barn Owl: +American Barn Owl; +Western Barn Owl; -Barn Owl = 5",
-      "  2024-07-18 split of Cory's Shearwater: -Cory's Shearwater; 1 uncertain = 4",
-      "  2024-07-18 rename of Black-crowned Night-Heron: +Black-crowned Night Heron; -Black-crowned Night-Heron = 4",
-      "  2025-03-02 sighting on line 8: +Snowy Owl = 5",
-    ]
-  })
-}
-
-test "the history counts the sightings that became uncertain or settled" with scenarios {
-  sightings = """
-    1995-06-01,Western Flycatcher,US/Oregon
-    1987-06-14,Western Flycatcher,US/California
-    1999-01-09,Winter Wren,Canada/Alberta
-    2003-02-22,Winter Wren,US/Maine
-    2003-02-22,Merlin?,US/Maine
-    """
-  revision_rows = """
-    1989-07-01,split,Western Flycatcher,Pacific-slope Flycatcher; Cordilleran Flycatcher,no
-    2010-07-01,split,Winter Wren,Winter Wren; Pacific Wren,yes
-    2023-07-01,lump,Pacific-slope Flycatcher; Cordilleran Flycatcher,Western Flycatcher,
-    """
-  period = "--since 1900-01-01"
-  with_tool(() => {
-    expect printed_for(sightings, revision_rows, period: period) == [
-      "Life list: 2 species as recorded, 2 now (0 gained, 0 lost).",
-      "5 sightings: 3 unchanged, 0 changed, 2 ambiguous.",
-      "History since 1900-01-01: 0 species before, 2 after (sightings +2, splits -1, lumps +1, renames +0).",
-      "  1987-06-14 sighting on line 3: +Western Flycatcher = 1",
-      "  1989-07-01 split of Western Flycatcher: -Western Flycatcher; 1 uncertain = 0",
-      "  1999-01-09 sighting on line 4: +Winter Wren = 1",
-      "  2010-07-01 split of Winter Wren: 1 uncertain = 1",
-      "  2023-07-01 lump into Western Flycatcher: +Western Flycatcher; 2 settled = 2",
-    ]
-  })
-}
-
-test "a period includes both its days" with scenarios {
-  sightings = """
-    2018-07-02,Merlin,US/Maine
-    2018-07-01,gray jay (Pacific),US/Oregon
-    2018-07-01,Bushtit,US/Oregon
-    2018-07-01,Gray Jay,US/Oregon
-    2018-06-30,Mallard,US/Oregon
-    """
-  period = "--since 2018-07-01 --until 2018-07-01"
-  with_tool(() => {
-    expect printed_for(sightings, period: period) == [
-      "Life list: 4 species as recorded, 4 now (1 gained, 1 lost).",
-      "5 sightings: 3 unchanged, 2 changed, 0 ambiguous.",
-      "History since 2018-07-01 until 2018-07-01: 1 species before, 3 after (sightings +2, splits +0, lumps +0, renames +0).",
-      "  2018-07-01 sighting on line 3: +Gray Jay = 2",
-      "  2018-07-01 sighting on line 4: +Bushtit = 3",
-      "  2018-07-01 rename of Gray Jay: +Canada Jay; -Gray Jay = 3",
-    ]
-  })
-}
-
-test "a sighting joins on the later of its date and named_on" with scenarios {
-  sightings = """
-    2020-06-01,Gray Jay,US/Oregon,
-    2008-07-19,Winter Wren,Canada/Alberta,2015-02-01
-    2012-03-04,Winter Wren,US/Oregon,2005-01-01
-    2013-03-04,Winter Wren,Canada/Alberta,2005-01-01
-    1999-01-09,Cackling Goose,US/Oregon,2021-01-01
-    """
-  period = "--until 2020-06-01"
-  with_tool(() => {
-    expect printed_for(sightings, period: period, header: "date,species,location,named_on") == [
-      "Life list: 3 species as recorded, 4 now (2 gained, 1 lost).",
-      "5 sightings: 2 unchanged, 2 changed, 1 ambiguous.",
-      "History until 2020-06-01: 0 species before, 3 after (sightings +3, splits +0, lumps +0, renames +0).",
-      "  2012-03-04 sighting on line 4: +Pacific Wren = 1",
-      "  2015-02-01 sighting on line 3: +Winter Wren = 2",
-      "  2020-06-01 sighting on line 2: +Canada Jay = 3",
-    ]
-  })
-}
-
-test "ranges come from revisions past --until, and their warning follows the history"
-    with scenarios {
-  sightings = """
-    1987-06-14,Scrub Jay,US/California
-    1988-02-01,Scrub Jay,US/Florida
-    1990-10-06,Scrub Jay,US/Nevada
-    """
-  revision_rows = """
-    2016-07-01,split,Western Scrub-Jay,California Scrub-Jay; Woodhouse's Scrub-Jay,yes
-    1995-07-01,split,Scrub Jay,Western Scrub-Jay; Florida Scrub-Jay,yes
-    """
-  range_rows = """
-    Florida Scrub-Jay,US/Florida
-    California Scrub-Jay,US/California
-    California Scrub-Jay,US/Nevada
-    Woodhouse's Scrub-Jay,US/Nevada
-    Pinyon Jay,US/Nevada
-    """
-  period = "--until 2000-12-31 --since 1995-01-01"
-  with_tool(() => {
-    expect printed_for(sightings, revision_rows, range_rows, period: period) == [
-      "Life list: 1 species as recorded, 2 now (2 gained, 1 lost).",
-      "3 sightings: 0 unchanged, 2 changed, 1 ambiguous.",
-      "History since 1995-01-01 until 2000-12-31: 1 species before, 2 after (sightings +0, splits +1, lumps +0, renames +0).",
-      "  1995-07-01 split of Scrub Jay: +Florida Scrub-Jay; +Western Scrub-Jay; -Scrub Jay = 2",
-      "Range names in no revision: 1 (see report.txt).",
-    ]
-  })
-}
-
-test "a period with no entries still has its heading" with scenarios {
-  sightings = """
-    2008-07-19,Gray Jay,Canada/Alberta
-    2019-08-02,Canada Jay,US/Maine
-    2019-08-02,gull sp.,US/Maine
-    """
-  period = "--since 2019-01-01"
-  with_tool(() => {
-    expect printed_for(sightings, period: period) == [
-      "Life list: 2 species as recorded, 1 now (0 gained, 1 lost).",
-      "3 sightings: 1 unchanged, 1 changed, 1 ambiguous.",
-      "History since 2019-01-01: 1 species before, 1 after (sightings +0, splits +0, lumps +0, renames +0).",
-    ]
-  })
-}
-
-test "a period that ends before it begins is refused" with scenarios {
-  with_tool(() => {
-    expect run_command("{command} --since 2024-01-02 --until 2024-01-01")
-      == CommandResult { exit_code: 2, stderr: "lifelist: --since is after --until (see --help)\n" }
-    expect read_file("out/report.txt") is none
-  })
-}
-
-test "a period is refused if a date isn't valid" with scenarios {
-  option = each("--since", "--until")
-  date = each("2023-02-29", "2024-1-1", "2024", "20240101")
-  with_tool(() => {
-    expect run_command("{command} {option} {date}") == CommandResult {
-      exit_code: 2,
-      stderr: "lifelist: {option} must be a date, such as 2026-01-02 (see --help)\n",
-    }
-
-    expect read_file("out/report.txt") is none
-  })
-}
-
-test "mistakes are listed, and nothing is written" with scenarios {
-  with_tool(() => {
-    write_file("seen.csv", "{seen}\u{1b}May,Wren,US\n2001-05-01,,US\n")
-    expect run_command(command) == CommandResult {
-      exit_code: 1,
-      stderr: """
-        lifelist: seen.csv: line 3: date "\u{fffd}May" isn't a date such as 2010-07-31
-        lifelist: seen.csv: line 4: species is blank
-
-        """,
-    }
-
-    expect read_file("out/checklists.csv") is none
-  })
-}
-
-test "a mistake in any of the files leaves the earlier results alone" with scenarios {
-  name = each("revisions.csv", "ranges.csv", "seen.csv")
-  with_tool(() => {
-    expect run_command("{tables} --sightings other.csv --out out").exit_code == 0
-    earlier = (read_file("out/checklists.csv"), read_file("out/report.txt"))
-    write_file(name, "\"date,species\n")
-    expect run_command(command)
-      == CommandResult { exit_code: 1, stderr: "lifelist: {name}: line 1: a quote isn't closed\n" }
-    expect (read_file("out/checklists.csv"), read_file("out/report.txt")) == earlier
   })
 }
 
@@ -596,14 +394,6 @@ test "the list replaces an empty file, or a list that a spreadsheet saved again"
   })
 }
 
-test "a mistake in a file leaves the earlier list alone" with scenarios {
-  with_tool(() => {
-    write_file("life.csv", west_list)
-    expect run_example("date,species,location\nMay,Wren,US\n").exit_code == 1
-    expect read_file("life.csv") == west_list
-  })
-}
-
 test "the list can be kept in the --out folder, year after year" with scenarios {
   is_there_first = each(false, true)
   with_tool(() => {
@@ -643,65 +433,6 @@ test "two runs at once leave the whole list of one of them" with scenarios {
   with_tool(() => check_concurrent("{command} --list life.csv", other))
 }
 
-const ditto = "write the cell out, since a ditto mark (\") joins this row to the next"
-
-test "ditto marks don't hide a sighting" with scenarios {
-  sightings = """
-    date,species,location,notes
-    2020-01-04,Mallard,US/Oregon,in the rain
-    2020-01-04,Merlin,US/Oregon,"
-    2020-01-04,Osprey,US/Oregon,"
-    2020-01-04,Bushtit,US/Oregon,
-
-    """
-  with_tool(() => {
-    write_file("seen.csv", sightings)
-    expect run_command(command)
-      == CommandResult { exit_code: 1, stderr: "lifelist: seen.csv: line 3: {ditto}\n" }
-    expect read_file("out/checklists.csv") is none
-  })
-}
-
-test "ditto marks don't hide a range or a revision" with scenarios {
-  range_table = """
-    species,source,region
-    Winter Wren,my atlas,Canada/Alberta
-    Pacific Wren,",US/Oregon
-    Pacific Wren,",Canada/Alberta
-    """
-  revision_rows = """
-    date,change,from,to,by_location,source
-    2004-07-01,split,Canada Goose,Canada Goose; Cackling Goose,no,AOU
-    2010-07-01,split,Winter Wren,Winter Wren; Pacific Wren,yes,"
-    2018-07-01,rename,Gray Jay,Canada Jay,,"
-    """
-  (name, text) = each(("ranges.csv", range_table), ("revisions.csv", revision_rows))
-  with_tool(() => {
-    write_file(name, text)
-    expect run_command(command)
-      == CommandResult { exit_code: 1, stderr: "lifelist: {name}: line 3: {ditto}\n" }
-  })
-}
-
-test "a lump that kept a name and is split back doesn't unsettle an earlier entry in the history"
-    with scenarios {
-  revision_rows = """
-    2000-01-01,split,A,A;B,yes
-    2010-01-01,lump,A;B,A,
-    2020-01-01,split,A,A;B,yes
-    """
-  period = "--until 2005-01-01"
-  with_tool(() => {
-    expect printed_for("1990-05-01,A,East", revision_rows, "A,West\nB,East", period: period) == [
-      "Life list: 1 species as recorded, 1 now (1 gained, 1 lost).",
-      "1 sighting: 0 unchanged, 1 changed, 0 ambiguous.",
-      "History until 2005-01-01: 0 species before, 1 after (sightings +1, splits +0, lumps +0, renames +0).",
-      "  1990-05-01 sighting on line 2: +A = 1",
-      "  2000-01-01 split of A: +B; -A = 1",
-    ]
-  })
-}
-
 test "an earlier result or list is replaced, whatever bytes follow its first line" (bytes: List<u8>)
     with scenarios {
   path = each("life.csv", "out/checklists.csv", "out/report.txt")
@@ -714,16 +445,6 @@ test "an earlier result or list is replaced, whatever bytes follow its first lin
     write_file(path, concat([first_line, "\n", bytes, "9,R", [0xfc], "ppell's Vulture"]))
     expect run_command("{command} --list life.csv").exit_code == 0
     expect read_file_bytes(path) == written
-  })
-}
-
-test "an input that isn't UTF-8 is refused" with scenarios {
-  name = each("revisions.csv", "ranges.csv", "seen.csv")
-  with_tool(() => {
-    had = read_file_bytes(name) else panic("it's there")
-    write_file(name, had + [0xfc])
-    expect run_command(command).exit_code == 2
-    expect read_file("out/report.txt") is none
   })
 }
 
