@@ -64,9 +64,6 @@ pub data Seen {
   is_after_blank: Bool,
 }
 
-// `table` has the revisions as the file lists them, and `rows` has them in order of date.
-pub data World { table: List<Row>, rows: List<Row>, homes: List<Home>, sightings: List<Seen> }
-
 pub fn Row.sources(self) -> List<Bird> {
   if @is_split { [@one] } else { @many }
 }
@@ -81,7 +78,7 @@ fn Row.repeats(self, other: Row) -> Bool {
 }
 
 // Leaves out the rows that the program refuses, which other tests cover.
-pub fn World.of(drawn: [Row], homes: [Home], sightings: [Seen]) -> World {
+pub fn valid_table(drawn: [Row]) -> List<Row> {
   tidied = drawn.map(row => Row { ..row, many: Set.of(row.many).keys() })
   var kept = List<Int>(), retired = Set<Bird>()
   for year in 2000..=2003 {
@@ -95,12 +92,7 @@ pub fn World.of(drawn: [Row], homes: [Home], sightings: [Seen]) -> World {
     }
   }
 
-  World {
-    table: kept.sorted().map(at => tidied[at]),
-    rows: kept.map(at => tidied[at]),
-    homes,
-    sightings,
-  }
+  kept.sorted().map(at => tidied[at])
 }
 
 // With an aside, "gull sp." would be a new name that's taken whole, which other tests cover.
@@ -135,10 +127,10 @@ pub fn revisions_file(table: [Row]) -> Text {
   "date,change,from,to,by_location\n" + table.map(row => row.line()).join("")
 }
 
-pub fn World.ranges_file(self) -> Text {
-  "species,region\n" + @homes.map(home => home.line()).join("")
+pub fn ranges_file(homes: [Home]) -> Text {
+  "species,region\n" + homes.map(home => home.line()).join("")
 }
 
-pub fn World.sightings_file(self) -> Text {
-  "date,species,location,named_on\n" + @sightings.map(each => each.lines()).join("")
+pub fn sightings_file(sightings: [Seen]) -> Text {
+  "date,species,location,named_on\n" + sightings.map(each => each.lines()).join("")
 }
