@@ -25,14 +25,12 @@
 - A changed name is spelled as it first appears in the revisions, and any other as it first appears in the three files. In the report, an uncertain sighting's own line has its name as written only if brackets were left out of its species.
 - A species is spelled without its invisible marks. They're ignored in headings and after a ditto mark too, and any cell with nothing else is blank. A date, `change` or `by_location` that has one in it is a mistake.
 - Brackets may be nested, and each one ends a word. The words outside them are joined by single spaces, while a name with no brackets keeps the spacing that it was first written with.
-- A name that no revision mentions is kept and counted, so a misspelled one counts as its own species.
 - A name with `/`, `;`, `×` or `?`, or the word `sp`, `spp`, `x`, `hybrid` or `or`, isn't one species, whatever punctuation is around the word. It's ambiguous unless a revision turns it into a species. In the history, such a revision adds to `N settled`, and one that does the reverse adds to `N uncertain`.
 - A sighting's location is one place. In `US/Oregon/Bend; US/Maine`, all that follows `US/Oregon` is taken to be inside it.
 
 ### Revisions and counts
 - A revision of a name that an earlier one retired is a mistake, unless the name has come back. So is a second row with the same date, `from` and `to`.
 - An ambiguous sighting keeps all of the split's species, even one that doesn't occur at its location. So if two of three occur there, lumping just those two doesn't settle it. A later split acts on each candidate separately, so location may narrow one of them while the others stay.
-- A lump forgets which parent a sighting was. If it's split again, only location can tell them apart.
 - The count "as recorded" is of the distinct species in the sightings file. A rename is one loss and one gain. A species is lost if all its sightings become ambiguous, even if none of their candidates is on the list, so a split can lower the life count.
 - In the history, a revision is the kind that its row says. A rename into a species that's already on the list is `renames -1`.
 
@@ -47,7 +45,6 @@
 
 ### Files
 - A sightings file that has one of the four added columns is refused, so the output can't be migrated again.
-- An ambiguous sighting's `species` is its candidates with ` / ` between them.
 - The output is UTF-8, with LF and no byte-order mark. Both CSV files keep a control character, and a cell that a spreadsheet would take for a formula. The report and the printed lines replace a control character.
 - `--out` can't be a link, and its parent folder has to exist. The folder keeps its permissions, but its files get the default ones. `--list` follows a link, and can't name an input or one of the two results.
 - An earlier run's file is known by its first line alone, whatever bytes follow, and is replaced without warning. A folder is an earlier run's if it holds just such a checklists.csv and report.txt, and perhaps the file that this run's `--list` names. A spreadsheet may have saved a header again with quotes, CR LF or a byte-order mark.

@@ -1,7 +1,17 @@
 # Life List Taxonomy Migrator
 
-Updates a birder's checklists when species are split, lumped or renamed. After a split, a sighting
-gets a species where its location allows, and otherwise stays ambiguous and doesn't count.
+This command brings a birder's checklists up to date when species are split, lumped or renamed. You
+give it your sightings, a table of revisions and a table of where each species occurs. It writes
+your checklists with today's names, and a report of what your life list gained and lost.
+
+After a split, a sighting gets a new species only if its location can decide which one it was.
+Otherwise it's ambiguous, and doesn't count unless a later revision settles it. No sighting is ever
+dropped, and each keeps the name that you wrote. Those rules are proved, while reading your files
+and working out past ranges are only tested. [The last section](#whats-proved-and-whats-tested) has
+the details.
+
+## Running it
+From the top of this project, build the program and run it on the files in example/:
 
     stet build
     tmp/main --sightings example/sightings.csv --revisions example/revisions.csv \
@@ -16,9 +26,46 @@ That prints:
 Keep your original sightings file. When new revisions come out, add them to the table and run it on
 that file again.
 
+## What you get
+**checklists.csv** has your rows in your order, with `species` updated and four more columns. Here
+are its header and two of its rows:
+
+    checklist,date,location,species,notes,original_species,migration,candidates,reason
+    2,1999-01-09,US/Oregon/Sauvie Island,Cackling Goose / Canada Goose,"small, with a stubby bill",Canada Goose,ambiguous,Cackling Goose; Canada Goose,2004-07-01: Canada Goose was split into Canada Goose and Cackling Goose; location can't decide this split.
+    5,2008-07-19,Canada/Alberta/Jasper,Canada Jay,,Gray Jay,changed,,2018-07-01: Gray Jay was renamed Canada Jay.
+
+`original_species` always has all that you wrote, and `migration` is `unchanged`, `changed` or
+`ambiguous`. A sighting that ends as the species it began as is `unchanged`, and keeps its `species`
+cell. An ambiguous one has its candidates there, with ` / ` between them.
+
+**report.txt** lists the species gained, lost and left uncertain, and then your new life list. Each
+of those sections begins as it does here:
+
+    Gained (4)
+      California Scrub-Jay
+        1 sighting recorded as Western Scrub-Jay
+
+    Lost (3)
+      Gray Jay
+        1 sighting now Canada Jay
+
+    Left uncertain (3)
+      Cackling Goose or Canada Goose (Cackling Goose would be new)
+        line 4: Canada Goose, 1999-01-09, US/Oregon/Sauvie Island
+          2004-07-01: Canada Goose was split into Canada Goose and Cackling Goose; location can't decide this split.
+
+    Life list (8)
+      California Scrub-Jay  1987-06-14  US/California/Point Reyes
+
+The `--out` folder is replaced whole, so it has to be new, empty or an earlier run's. Edits to the
+results are lost, so make corrections in your sightings file. The exit code is 1 for mistakes in a
+file, which are listed by line, 2 for a wrong option or a file that can't be read, and 3 if the
+results couldn't be saved.
+
 ## What you supply
-Three UTF-8 CSV files, each with a header. Columns may be in any order, and others are allowed. Dates
-are written as 2010-07-31. The files in example/ show each one, though their ranges are only a sketch.
+You supply three UTF-8 CSV files, each with a header. Columns may be in any order, and others are
+allowed. Dates are written as 2010-07-31. The files in example/ show each one, though their ranges
+are only a sketch.
 
 | File | Column | What it holds |
 |-|-|-|
@@ -30,49 +77,15 @@ are written as 2010-07-31. The files in example/ show each one, though their ran
 | | `by_location` | `yes` if location can decide this split, and otherwise `no` or blank |
 | ranges | `species`, `region` | One place where the species occurs. List them all, one to a row |
 
-Names and places match as if the invisible marks that come with pasted text weren't there. Those are
-U+00AD, U+200B to U+200F, U+202A to U+202E, U+2060, U+2066 to U+2069 and U+FEFF. A name or a place
-with nothing else is blank. Your cells are still copied exactly.
-
 A place is a path from wide to narrow, such as `US/Oregon/Sauvie Island`, with any levels that you
 like. A species occurs at a location if either the location or one of its regions is inside the
 other. So a sighting in plain `US` is checked against every region in the US. A species is taken to
-be absent wherever its rows don't reach, so a missing or misspelled row can settle a sighting
-wrongly. If the range table has names that are in no revision's `from` or `to`, the run tells you
-how many, as in `Range names in no revision: 1 (see report.txt).`, and carries on. A range name is
-always taken whole, brackets and all.
+be absent wherever its rows don't reach. If it has no known range, location decides nothing in its
+split.
 
-If a species was renamed or split, you can keep the rows under its old name, and add others under
-the new ones. An earlier split uses them all.
-
-If a lump keeps one species' name, list the ranges of the others in it too. Where one of them
-occurs, or if its range is missing, the lump's rows can't show that the first species was there, and
-so they don't settle an earlier split in its favor. That doesn't apply once the lump is split back
-into exactly its parents' old names.
-
-A split may keep the old name for one of its species. A Winter Wren that you saw after the 2010
-split is taken to be the new Winter Wren, and is left alone. Use `named_on` if you were still using
-an old guide, or to settle an old sighting yourself: write its species, and a date after the split.
-The split's own date won't do, since a revision applies to names of that day.
-
-A sighting's species is the words outside its name's round brackets, so "Dark-eyed Junco (Oregon)"
-is revised and counted as Dark-eyed Junco. The brackets are no evidence in a split. The name is taken
-whole if a revision has the whole of it, if its brackets don't pair up, if nothing would be left, or
-if any part marks it as not one species, as in "hawk (Buteo sp.)", "Merlin?" or "Scaup or Teal".
-
-## What you get
-- **checklists.csv** has your rows in your order, with `species` updated and four more columns:
-  `original_species`, `migration` (`unchanged`, `changed` or `ambiguous`), `candidates` and `reason`.
-  A sighting that ends as the species it began as is `unchanged`, and keeps its `species` cell,
-  brackets and all. `original_species` always has all that you wrote.
-- **report.txt** lists the species gained, lost and left uncertain, and then your new life list.
-  It names the species alone, except that an uncertain sighting's own line keeps your brackets.
-  If any range names are in no revision, it ends with the line of each one's first row.
-
-The `--out` folder is replaced whole, so it has to be new, empty or an earlier run's. Edits to the
-results are lost, so make corrections in your sightings file. The exit code is 1 for mistakes in a
-file, which are listed by line, 2 for a wrong option or a file that can't be read, and 3 if the
-results couldn't be saved.
+If the range table has names that are in no revision's `from` or `to`, the run tells you how many,
+as in `Range names in no revision: 1 (see report.txt).`, and carries on. The report then ends with
+the line of each one's first row.
 
 ## Your numbered list
 `--list FILE` also saves your life list as CSV, numbered in the order that you first saw each
@@ -90,9 +103,9 @@ A species' row is for the earliest sighting that ends up settled as it, by `date
 and the rows are in that order too. `--since` and `--until` don't change the file.
 
 FILE has to be new, empty or an earlier list, which is known by its header and replaced, along with
-any edits below that, even if they aren't UTF-8. Any other file is left alone, with exit code 2. FILE
-may be in the `--out` folder, so long as each later run names it too. It's saved after that folder,
-and if it can't be, the exit code is 3.
+any edits below that, even if they aren't UTF-8. Any other file is left alone, with exit code 2.
+FILE may be in the `--out` folder, so long as each later run names it too. It's saved after that
+folder, and if it can't be, the exit code is 3.
 
 ## Your list's history
 `--since DATE`, `--until DATE` or both show what each sighting and revision did to your list in that
@@ -114,22 +127,72 @@ settled, and your count afterward. A sighting or a revision that did none of tho
 In report.txt the history comes first, and each entry lists the sightings that it made uncertain.
 With `--until`, your life list on that day follows. All other results stay the same.
 
+## Fine points
+### Names
+A split may keep the old name for one of its species. A Winter Wren that you saw after the 2010
+split is taken to be the new Winter Wren, and is left alone. Use `named_on` if you were still using
+an old guide, or to settle an old sighting yourself: write its species, and a date after the split.
+The split's own date won't do, since a revision applies to names of that day.
+
+A sighting's species is the words outside its name's round brackets, so "Dark-eyed Junco (Oregon)"
+is revised and counted as Dark-eyed Junco. The brackets are no evidence in a split. The name is
+taken whole if a revision has the whole of it, if its brackets don't pair up, if nothing would be
+left, or if any part marks it as not one species, as in "hawk (Buteo sp.)", "Merlin?" or "Scaup or
+Teal". A range name is always taken whole. An unchanged sighting keeps its brackets in
+checklists.csv. The report names the species alone, except that an uncertain sighting's own line
+keeps your brackets.
+
+Names and places match as if the invisible marks that come with pasted text weren't there. Those are
+U+00AD, U+200B to U+200F, U+202A to U+202E, U+2060, U+2066 to U+2069 and U+FEFF. A name or a place
+with nothing else is blank. Your cells are still copied exactly.
+
+### Ranges
+If a species was renamed or split, you can keep the rows under its old name, and add others under
+the new ones. An earlier split uses them all.
+
+If a lump keeps one species' name, list the ranges of the others in it too. Where one of them
+occurs, or if its range is missing, the lump's rows can't show that the first species was there, and
+so they don't settle an earlier split in its favor. That doesn't apply once the lump is split back
+into exactly its parents' old names.
+
 ## Limits
-- Ditto marks aren't understood, so write the cell out. In CSV, a lone `"` joins its row to those
-  below it. So in all three files, a quoted cell that has a line break is a mistake if, spaces aside,
-  it begins with a comma or a line break. Other quoted cells are valid, so a note that opens a quote
-  before its words and never closes it can still take in the rows up to a later `"`.
-- Names are never worked backwards, so a sighting joins the history on the later of its `date` and
-  `named_on`. A bird that you saw in 1999 and named in 2021 isn't on your list for 2020.
+These can change a species or a count, and most of them give no warning:
+- A misspelled location can settle a sighting wrongly. With Winter Wren in `Canada` and Pacific Wren
+  in `Canada/Alberta`, a wren in `Canada/Albreta` is a certain Winter Wren. A missing or misspelled
+  range row can do the same.
+- A name that no revision mentions is kept and counted. So a misspelled name, or one like
+  "unidentified gull", counts as a species.
+- "Mallard (Domestic type)" counts as Mallard, and "Red-tailed Hawk (calurus/alascensis)" doesn't
+  count. Nor does "Dark-eyed Junco (OR)", since `or` marks a guess.
+- A second pair of brackets hides a name from its revision. If "Yellow-rumped Warbler (Myrtle)" is
+  renamed, "Yellow-rumped Warbler (Myrtle) (male)" stays behind as another species.
+- A mistyped future date is accepted, and skips revisions. A Canada Goose dated 2999 for 1999 misses
+  the 2004 split, and counts.
+- A lump forgets your own identification, so a later split by location can change a vagrant. A
+  Bullock's Oriole in Maine that's lumped and split again becomes a Baltimore Oriole.
 - A lump that's split back under its parents' old names is taken to have its old boundary, whatever
   it was called meanwhile. If the line has moved, that can settle a sighting wrongly.
 - A species that joins an existing one has to be written as a lump. Otherwise the existing one's
   whole range can settle an earlier split wrongly.
-- "Mallard (Domestic type)" counts as Mallard, and "Red-tailed Hawk (calurus/alascensis)" doesn't
-  count. Nor does "Dark-eyed Junco (OR)", since `or` marks a guess.
+- Names are never worked backwards, so a sighting joins the history on the later of its `date` and
+  `named_on`. A bird that you saw in 1999 and named in 2021 isn't on your list for 2020.
+- Ditto marks aren't understood, so write the cell out. In CSV, a lone `"` joins its row to those
+  below it. So in all three files, a quoted cell that has a line break is a mistake if, spaces
+  aside, it begins with a comma or a line break. Other quoted cells are valid, so a note that opens
+  a quote before its words and never closes it can still take in the rows up to a later `"`.
+
+These can happen when the results are saved:
 - The numbered list and the `--out` folder are saved separately. After a crash, or two runs at once,
-  each is whole, but they may be from different runs, and a list in that folder may be missing. Run
-  it again.
+  each is whole, but they may be from different runs, and a list in that folder may be missing.
+  Another run mends that.
+- But a run that's interrupted while saving a list inside `--out` can leave a hidden file there,
+  such as `.life.csv.5e2b0e03e2238ead.saving~`. Later runs exit with 2 until you delete it. A
+  `.DS_Store` that a file browser leaves there does the same.
+
+Time grows with sightings times revisions: 500,000 and 4,000 take about 15 seconds. Their whole
+history adds little, or about half as much again if each sighting is revised up to ten times. Ranges
+may list thousands of places, such as counties, though a vague location is checked against each one
+in it.
 
 ## What's proved, and what's tested
 The proofs cover every run that gets as far as saving, and rely on the CSV library's own. They start
@@ -137,7 +200,7 @@ from the names, dates, places and line numbers that were read from your files. R
 is only tested. Below, a sighting is *settled* if it has just one candidate, and that's a species
 and not a name such as "gull sp."
 
-Proved:
+These rules are proved:
 - Each row of your sightings file that isn't blank is in checklists.csv once, in order, with its
   original name and every other cell. A row is blank if its cells hold only spaces and invisible
   marks.
@@ -168,7 +231,7 @@ Proved:
 - Nothing is saved until the inputs have been read, and the `--out` folder and any `--list` file
   have passed their checks.
 
-Only tested, by examples and in part against a slow model of the output files:
+These are only tested, by examples and in part against a slow model of the output files:
 - Reading your files: that a valid one is accepted, that no range row is missed, each row's line
   number, and what its cells mean. That includes which spellings match, which marks are ignored,
   which names aren't one species, and that a sighting with no `named_on` was named on its `date`.
@@ -191,9 +254,4 @@ Only tested, by examples and in part against a slow model of the output files:
   crash, a failing disk or a second run at the same time leaves one whole `--out` folder, and a
   whole list if it's kept outside that folder.
 
-Checked as it runs: indexes and sums that aren't proved safe, which would stop the program.
-
-Time grows with sightings times revisions: 500,000 and 4,000 take about 15 seconds. Their whole
-history adds little, or about half as much again if each sighting is revised up to ten times. Ranges
-may list thousands of places, such as counties, though a vague location is checked against each one
-in it.
+Indexes and sums that aren't proved safe are checked as the program runs, and a bad one stops it.
