@@ -22,7 +22,7 @@
 ## Other rules
 ### Names and places
 - Names and places match regardless of case, extra spaces and the curl of an apostrophe or ʻokina. Accents and hyphens count. So a rename that changes only case or an apostrophe changes nothing, though it's given as a reason.
-- A changed name is spelled as it first appears in the revisions, and any other as it first appears in the three files. In the report, an uncertain sighting's own line has its name as written only if brackets were left out of its species.
+- A changed name is spelled as it first appears in the revisions, and the report and the list spell any other species as it first appears in the three files. In the report, an uncertain sighting's own line has its name as written only if brackets were left out of its species.
 - A species is spelled without its invisible marks. They're ignored in headings and after a ditto mark too, and any cell with nothing else is blank. A date, `change` or `by_location` that has one in it is a mistake.
 - Brackets may be nested, and each one ends a word. The words outside them are joined by single spaces, while a name with no brackets keeps the spacing that it was first written with.
 - A name with `/`, `;`, `×` or `?`, or the word `sp`, `spp`, `x`, `hybrid` or `or`, isn't one species, whatever punctuation is around the word. It's ambiguous unless a revision turns it into a species. In the history, such a revision adds to `N settled`, and one that does the reverse adds to `N uncertain`.
